@@ -1,0 +1,20 @@
+# Notes
+
+## Open questions about the spec
+- **A repeated option that is also the last argument,** as in `--target 5 --target`, fits both `bad-option` and `missing-option`. It's `bad-option`, since reading from left to right meets the repeat before it misses the value.
+- **Output that can't be written** has no failure word in the spec. A caller mustn't take a lost certificate for a delivered one, so the program prints `error: unwritable` and exits with 2.
+
+## Rules that must always hold
+1. Formwork is never certified before the concrete has reached the target, and it is certified once an unbroken log shows that it has (P1).
+2. The strike minute is the first whole minute at which the target is reached, and is never later than the last reading (P2).
+3. Nothing is certified across a sensor gap that's longer than allowed. The refusal names the first such gap (P3).
+4. An estimate is the first minute at which the target would be reached if the last temperature held. There's none if the concrete is no warmer than the datum (P4).
+5. Later readings never change a certificate (P5).
+6. Comments, empty lines and CRLF line ends never change the answer (P6).
+7. A log with a faulty line gets no verdict, even if the fault comes after the strike minute (R7).
+
+## Other rules that a user would notice
+- Any argument that doesn't start with `--`, and isn't an option's value, is FILE. So `-` and `-x` name files, while `--`, `--help` and `--target=5` are `bad-option`.
+- Standard input that can't be read is `unreadable`, as FILE would be.
+- The input is read to its end even after a faulty line, because `unreadable` comes before a line's fault.
+- A byte-order mark isn't skipped, so it makes the first line `malformed`.
