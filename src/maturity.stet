@@ -1,0 +1,63 @@
+// Sums Nurse-Saul maturity over a log's readings, and decides whether the formwork may be struck.
+
+// Maturity is counted in units of 1/12000 °C·h. That's what one minute adds for each hundredth of a
+// degree in the sum of an interval's two temperatures, so averaging them needs no division.
+pub const units_per_degree_hour = 12_000
+
+// These are the spec's Limits.
+pub type Target = Int where units_per_degree_hour <= it <= 100_000 * units_per_degree_hour
+pub type Datum = Int where -2000 <= it <= 2000  // hundredths of °C
+pub type MaxGap = Int where 1 <= it <= 1440     // minutes
+pub type Minute = Int where 0 <= it <= 1_000_000
+pub type Temperature = Int where -5000 <= it <= 12_000  // hundredths of °C
+
+pub data Reading { minute: Minute, temperature: Temperature }
+
+pub type Readings = List<Reading>
+  where it.size > 0, every i in 1..it.size { it[i - 1].minute < it[i].minute }
+
+pub type Status =
+  | certified(strike: Minute)
+  | pending(estimate: Int?)
+  | refused(start: Minute, end: Minute)
+
+// `maturity` is in units, at the strike minute, the last reading or the start of the gap.
+pub data Assessment { status: Status, maturity: Size }
+
+// The units that a minute adds between two temperatures. Averaging comes before the clamp (R3).
+fn gain_per_minute(a: Temperature, b: Temperature, datum: Datum) -> Int {
+  max(0, a + b - 2 * datum)
+}
+
+// The minute by which `remaining` more units would be gained if the last temperature held (R8).
+fn estimate_from(last: Reading, datum: Datum, remaining: Size) -> Int? {
+  gain = gain_per_minute(last.temperature, last.temperature, datum)
+  if gain == 0 { return none }
+  last.minute + remaining.ceil_div(gain)
+}
+
+pub fn assess(target: Target, datum: Datum, max_gap: MaxGap, readings: Readings) -> Assessment {
+  var maturity = 0
+  for i in 0..readings.size - 1 {
+    start = readings[i]
+    end = readings[i + 1]
+    minutes = end.minute - start.minute
+    if minutes > max_gap {
+      return Assessment { status: :refused(start.minute, end.minute), maturity }
+    }
+
+    gain = gain_per_minute(start.temperature, end.temperature, datum)
+    if maturity + gain * minutes >= target {
+      wait = (target - maturity).ceil_div(gain)
+      return Assessment {
+        status: :certified(start.minute + wait),
+        maturity: maturity + gain * wait,
+      }
+    }
+
+    maturity += gain * minutes
+  }
+
+  last = readings[readings.size - 1]
+  Assessment { status: :pending(estimate_from(last, datum, target - maturity)), maturity }
+}
