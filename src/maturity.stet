@@ -1,4 +1,5 @@
 // Sums Nurse-Saul maturity over a log's readings, and decides whether the formwork may be struck.
+import ./terms { is_first_gap, is_unbroken_to, length, maturity_at_reading }
 
 // Maturity is counted in units of 1/12000 °C·h. That's what one minute adds for each hundredth of a
 // degree in the sum of an interval's two temperatures, so averaging them needs no division.
@@ -37,8 +38,40 @@ fn estimate_from(last: Reading, datum: Datum, remaining: Size) -> Int? {
 }
 
 pub fn assess(target: Target, datum: Datum, max_gap: MaxGap, readings: Readings) -> Assessment {
+  // P1: it certifies exactly when the target is reached by the end of an unbroken run of intervals.
+  claim (result.status is :certified(_)) == any i in 0..readings.size - 1 {
+    is_unbroken_to(readings, max_gap, i + 1)
+      and maturity_at_reading(readings, datum, i + 1) >= target
+  }
+
+  // P3: it refuses exactly when the first gap starts short of the target, and it names that gap.
+  claim (result.status is :refused(_, _)) == any i in 0..readings.size - 1 {
+    is_first_gap(readings, max_gap, i) and maturity_at_reading(readings, datum, i) < target
+  }
+
+  claim if result.status is :refused(start, end) {
+    any i in 0..readings.size - 1 {
+      is_first_gap(readings, max_gap, i)
+        and start == readings[i].minute
+        and end == readings[i + 1].minute
+        and result.maturity == maturity_at_reading(readings, datum, i)
+    }
+  }
+
+  // The harm: no gap starts before the strike minute, and that minute is one that the log covers.
+  claim if result.status is :certified(strike) {
+    readings[0].minute < strike <= readings[readings.size - 1].minute
+      and every i in 0..readings.size - 1 {
+        if readings[i].minute < strike { length(readings, i) <= max_gap }
+      }
+  }
+
   var maturity = 0
   for i in 0..readings.size - 1 {
+    invariant maturity == maturity_at_reading(readings, datum, i)
+    invariant is_unbroken_to(readings, max_gap, i)
+    invariant every n in 0..=i { maturity_at_reading(readings, datum, n) < target }
+
     start = readings[i]
     end = readings[i + 1]
     minutes = end.minute - start.minute
