@@ -1,5 +1,7 @@
 // Sums Nurse-Saul maturity over a log's readings, and decides whether the formwork may be struck.
-import ./terms { is_first_gap, is_unbroken_to, length, maturity_at_reading }
+import ./terms {
+  held_rate, is_first_gap, is_unbroken_to, length, maturity_at_reading, projected_maturity,
+}
 
 // Maturity is counted in units of 1/12000 °C·h. That's what one minute adds for each hundredth of a
 // degree in the sum of an interval's two temperatures, so averaging them needs no division.
@@ -56,6 +58,21 @@ pub fn assess(target: Target, datum: Datum, max_gap: MaxGap, readings: Readings)
         and end == readings[i + 1].minute
         and result.maturity == maturity_at_reading(readings, datum, i)
     }
+  }
+
+  // P4: the estimate is the first later minute at which the last temperature would reach the
+  // target.
+  claim if result.status is :pending(estimate) {
+    result.maturity == maturity_at_reading(readings, datum, readings.size - 1)
+      and (estimate is none) == (held_rate(readings, datum) <= 0)
+  }
+
+  claim if result.status is :pending(some(estimate)) {
+    estimate > readings[readings.size - 1].minute
+      and projected_maturity(readings, datum, estimate) >= target
+      and every minute in readings[readings.size - 1].minute..estimate {
+        projected_maturity(readings, datum, minute) < target
+      }
   }
 
   // The harm: no gap starts before the strike minute, and that minute is one that the log covers.

@@ -40,3 +40,19 @@ pub spec fn is_first_gap(readings: [Reading], max_gap: Int, i: Int) -> Bool {
 
   length(readings, i) > max_gap and is_unbroken_to(readings, max_gap, i)
 }
+
+// R8: the maturity at `minute`, had the last reading's temperature held since it was taken.
+pub spec fn projected_maturity(readings: [Reading], datum: Int, minute: Int) -> Int {
+  require readings.size > 0
+
+  last = readings[readings.size - 1]
+  maturity_at_reading(readings, datum, readings.size - 1)
+    + held_rate(readings, datum) * (minute - last.minute)
+}
+
+// R8's r, in units a minute.
+pub spec fn held_rate(readings: [Reading], datum: Int) -> Int {
+  require readings.size > 0
+
+  2 * (readings[readings.size - 1].temperature - datum)
+}
