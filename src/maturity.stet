@@ -1,6 +1,7 @@
 // Sums Nurse-Saul maturity over a log's readings, and decides whether the formwork may be struck.
 import ./terms {
-  held_rate, is_first_gap, is_unbroken_to, length, maturity_at_reading, projected_maturity,
+  held_rate, is_first_gap, is_unbroken_to, length, maturity_at_minute, maturity_at_reading,
+  projected_maturity,
 }
 
 // Maturity is counted in units of 1/12000 °C·h. That's what one minute adds for each hundredth of a
@@ -44,6 +45,13 @@ pub fn assess(target: Target, datum: Datum, max_gap: MaxGap, readings: Readings)
   claim (result.status is :certified(_)) == any i in 0..readings.size - 1 {
     is_unbroken_to(readings, max_gap, i + 1)
       and maturity_at_reading(readings, datum, i + 1) >= target
+  }
+
+  // P2: the strike minute is the first at which the target is reached.
+  claim if result.status is :certified(strike) {
+    result.maturity == maturity_at_minute(readings, datum, strike)
+      and result.maturity >= target
+      and every minute in 0..strike { maturity_at_minute(readings, datum, minute) < target }
   }
 
   // P3: it refuses exactly when the first gap starts short of the target, and it names that gap.
@@ -99,10 +107,11 @@ pub fn assess(target: Target, datum: Datum, max_gap: MaxGap, readings: Readings)
     gain = gain_per_minute(start.temperature, end.temperature, datum)
     if maturity + gain * minutes >= target {
       wait = (target - maturity).ceil_div(gain)
-      return Assessment {
-        status: :certified(start.minute + wait),
-        maturity: maturity + gain * wait,
-      }
+      strike = start.minute + wait
+      proof terms.sums_agree(readings, datum, i, strike)
+      proof terms.sums_agree(readings, datum, i, strike - 1)
+      proof terms.never_falls(readings, datum, strike - 1)
+      return Assessment { status: :certified(strike), maturity: maturity + gain * wait }
     }
 
     maturity += gain * minutes

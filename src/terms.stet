@@ -56,3 +56,69 @@ pub spec fn held_rate(readings: [Reading], datum: Int) -> Int {
 
   2 * (readings[readings.size - 1].temperature - datum)
 }
+
+// The rate from `minute` to the next. Outside every interval it's 0 (R4).
+pub spec fn rate_during(readings: [Reading], datum: Int, minute: Int) -> Int {
+  claim result >= 0
+
+  rate_among_first(readings, datum, readings.size - 1, minute)
+}
+
+// Looks for the interval that holds `minute` among the first n.
+spec fn rate_among_first(readings: [Reading], datum: Int, n: Int, minute: Int) -> Int {
+  require n < readings.size
+  decreases n
+  claim result >= 0
+
+  if n <= 0 { return 0 }
+  if readings[n - 1].minute <= minute < readings[n].minute { return rate(readings, datum, n - 1) }
+  rate_among_first(readings, datum, n - 1, minute)
+}
+
+// P2's maturity, summed minute by minute from placement.
+pub spec fn maturity_at_minute(readings: [Reading], datum: Int, minute: Int) -> Int {
+  decreases minute
+
+  if minute <= 0 { return 0 }
+  maturity_at_minute(readings, datum, minute - 1) + rate_during(readings, datum, minute - 1)
+}
+
+spec fn is_rising(readings: [Reading]) -> Bool {
+  every i in 1..readings.size { readings[i - 1].minute < readings[i].minute }
+}
+
+// Summing minute by minute agrees with summing whole intervals, and then part of interval i.
+pub proof fn sums_agree(readings: [Reading], datum: Int, i: Int, minute: Int) {
+  require is_rising(readings), 0 <= i < readings.size - 1
+  require readings[i].minute <= minute <= readings[i + 1].minute
+  decreases i + minute
+  claim maturity_at_minute(readings, datum, minute)
+    == maturity_at_reading(readings, datum, i)
+      + rate(readings, datum, i) * (minute - readings[i].minute)
+
+  if minute > readings[i].minute {
+    sums_agree(readings, datum, i, minute - 1)
+    finds_the_interval(readings, datum, readings.size - 1, i, minute - 1)
+  } else if i > 0 {
+    sums_agree(readings, datum, i - 1, minute)
+  } else {
+    starts_at_zero(readings, datum, minute)
+  }
+}
+
+proof fn finds_the_interval(readings: [Reading], datum: Int, n: Int, i: Int, minute: Int) {
+  require is_rising(readings), 0 <= i < n < readings.size
+  require readings[i].minute <= minute < readings[i + 1].minute
+  claim rate_among_first(readings, datum, n, minute) == rate(readings, datum, i)
+}
+
+proof fn starts_at_zero(readings: [Reading], datum: Int, minute: Int) {
+  require is_rising(readings), readings.size > 0, minute <= readings[0].minute
+  claim maturity_at_minute(readings, datum, minute) == 0
+}
+
+pub proof fn never_falls(readings: [Reading], datum: Int, until: Int) {
+  claim every minute in 0..=until {
+    maturity_at_minute(readings, datum, minute) <= maturity_at_minute(readings, datum, until)
+  }
+}
