@@ -1,0 +1,17 @@
+// The ways that a run can fail. Each is one line on standard error, and exit code 2.
+
+pub type Failure =
+  | malformed(line_number: Int)
+  | range(line_number: Int)
+  | order(line_number: Int)
+  | empty
+
+// What follows `error: `.
+pub fn Failure.message(self) -> Text {
+  match self {
+    :malformed(line_number) => "malformed {line_number}"
+    :range(line_number) => "range {line_number}"
+    :order(line_number) => "order {line_number}"
+    :empty => "empty"
+  }
+}
