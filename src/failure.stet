@@ -1,6 +1,8 @@
 // The ways that a run can fail. Each is one line on standard error, and exit code 2.
 
 pub type Failure =
+  | missing_option
+  | bad_option
   | malformed(line_number: Int)
   | range(line_number: Int)
   | order(line_number: Int)
@@ -9,6 +11,8 @@ pub type Failure =
 // What follows `error: `.
 pub fn Failure.message(self) -> Text {
   match self {
+    :missing_option => "missing-option"
+    :bad_option => "bad-option"
     :malformed(line_number) => "malformed {line_number}"
     :range(line_number) => "range {line_number}"
     :order(line_number) => "order {line_number}"

@@ -1,0 +1,51 @@
+// Reads `--target N --datum D --max-gap G [FILE]`. This doesn't use std/cli, whose grammar differs
+// from the spec's: it takes `--target=N`, `--` and `--help`, and rejects a FILE such as `-x`.
+import system { Setting }
+import ./failure { Failure }
+import ./maturity { Datum, MaxGap, Target, units_per_degree_hour }
+import ./numbers
+
+pub data Options { target: Target, datum: Datum, max_gap: MaxGap, file: Path? }
+
+// Fails with the first fault from the left, and only then for an absent option.
+pub fn parse(arguments: [Setting]) -> Options {
+  var target: Target? = none, datum: Datum? = none, max_gap: MaxGap? = none, file: Path? = none
+  var at = 0
+  while arguments.get(at) is some(argument) {
+    if argument == "--target" and target is none {
+      target = parse_target(take_value(arguments, edit at)) else fail Failure.bad_option
+    } else if argument == "--datum" and datum is none {
+      datum = parse_datum(take_value(arguments, edit at)) else fail Failure.bad_option
+    } else if argument == "--max-gap" and max_gap is none {
+      max_gap = parse_max_gap(take_value(arguments, edit at)) else fail Failure.bad_option
+    } else if not argument.starts_with("--") and file is none {
+      file = "{argument}"
+    } else {
+      fail Failure.bad_option  // It's unknown, repeated or a second FILE.
+    }
+
+    at += 1
+  }
+
+  Options {
+    target: target else fail Failure.missing_option,
+    datum: datum else fail Failure.missing_option,
+    max_gap: max_gap else fail Failure.missing_option,
+    file,
+  }
+}
+
+// Moves from an option to its value, which is the next argument whatever that looks like.
+fn take_value(arguments: [Setting], edit at: Int) -> Str {
+  at += 1
+  arguments.get(at) else fail Failure.missing_option
+}
+
+fn parse_target(text: Str) -> Target? {
+  degree_hours = try numbers.parse_whole(text, 6)
+  Target.of(degree_hours * units_per_degree_hour)
+}
+
+fn parse_datum(text: Str) -> Datum? { Datum.of(try numbers.parse_hundredths(text)) }
+
+fn parse_max_gap(text: Str) -> MaxGap? { MaxGap.of(try numbers.parse_whole(text, 4)) }
