@@ -3,19 +3,23 @@
 pub type Failure =
   | missing_option
   | bad_option
+  | unreadable
   | malformed(line_number: Int)
   | range(line_number: Int)
   | order(line_number: Int)
   | empty
+  | unwritable  // The spec has no word for lost output (see NOTES.md).
 
 // What follows `error: `.
 pub fn Failure.message(self) -> Text {
   match self {
     :missing_option => "missing-option"
     :bad_option => "bad-option"
+    :unreadable => "unreadable"
     :malformed(line_number) => "malformed {line_number}"
     :range(line_number) => "range {line_number}"
     :order(line_number) => "order {line_number}"
     :empty => "empty"
+    :unwritable => "unwritable"
   }
 }
