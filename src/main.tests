@@ -87,3 +87,111 @@ test "the arguments are checked before the file, and a file replaces standard in
     expect run_command("{usual} {each("absent", "-", "''", ".")}", "0,20\n") == failed("unreadable")
   })
 }
+
+// Generated logs. Most steps and temperatures are near G and the datum, and the target is small, so
+// that every status and the ties between them come up.
+type Pause = Int where 1 <= it <= 40
+type Warmth = Int where -2100 <= it <= 12_000
+type SmallTarget = Int where 1 <= it <= 40
+type SmallGap = Int where 20 <= it <= 60
+
+// A line comes `pause` minutes after the one before it.
+data Line { pause: Pause, temperature: Warmth? }
+data Job { target: SmallTarget, datum: maturity.Datum, max_gap: SmallGap, lines: List<Line> }
+
+fn degrees(hundredths: Int) -> Text {
+  sign = if hundredths < 0 { "-" } else { "" }
+  "{sign}{hundredths.abs() / 100}.{(hundredths.abs() % 100).zero_pad(2)}"
+}
+
+fn written(lines: [Line]) -> List<Text> {
+  var texts = List<Text>(), minute = -1
+  for line in lines {
+    minute += line.pause
+    texts.push("{minute},{line.temperature.map(hundredths => degrees(hundredths)) else ""}")
+  }
+
+  texts
+}
+
+fn Job.run_on(self, log: [u8]) -> CommandResult {
+  run_command("--target {@target} --datum {degrees(@datum)} --max-gap {@max_gap}", log)
+}
+
+fn tenths_text(units: Int) -> Text { "{units / 12_000}.{units % 12_000 / 1200}" }
+
+// The spec's rules, a minute at a time and with no division. It calls none of the program's code.
+fn Job.model(self) -> CommandResult {
+  var previous: (Int, Int)? = none, minute = -1, units = 0
+  for line in @lines {
+    minute += line.pause
+    temperature = line.temperature else continue
+    if previous is some((start, start_temperature)) {
+      if minute - start > @max_gap { return refused(tenths_text(units), start, minute) }
+      for now in start + 1..=minute {
+        units += max(0, start_temperature + temperature - 2 * @datum)
+        if units >= 12_000 * @target { return certified(tenths_text(units), now) }
+      }
+    }
+
+    previous = (minute, temperature)
+  }
+
+  (last_minute, last_temperature) = previous else return failed("empty")
+  if last_temperature <= @datum { return pending(tenths_text(units), "none") }
+  var estimate = last_minute, projected = units
+  while projected < 12_000 * @target {
+    estimate += 1
+    projected += 2 * (last_temperature - @datum)
+  }
+
+  pending(tenths_text(units), "{estimate}")
+}
+
+test "the whole output matches a minute-by-minute model" (job: Job) with scenarios {
+  with_tool(() => {
+    expect job.run_on(written(job.lines).join("\n")) == job.model()
+  })
+}
+
+test "later readings don't change a certificate (P5)" (job: Job, later: List<Line>) with scenarios {
+  // Twenty minutes at 120 °C add over 33 °C·h, so only a gap can keep this log from a certificate.
+  hot = Line { pause: 20, temperature: 12_000 }
+  lines = job.lines + [hot, hot, hot]
+  with_tool(() => {
+    first = job.run_on(written(lines).join("\n"))
+    expect first.exit_code is 0 | 3
+    expect job.run_on(written(lines + later).join("\n")) == first
+  })
+}
+
+type Filler = empty_line | comment(List<u8>)
+
+// What to put before a line, and how to end it.
+data Layout { fillers: List<Filler>, is_crlf: Bool }
+
+fn Layout.around(self, line: Str) -> List<u8> {
+  ending = if @is_crlf { "\r\n" } else { "\n" }
+  var bytes = List<u8>()
+  for filler in @fillers {
+    if filler is :comment(note) {
+      bytes.append(concat(["#", note.filter(byte => byte != '\n')]))
+    }
+
+    bytes.extend(ending)
+  }
+
+  concat([bytes, line, ending])
+}
+
+test "comments, empty lines and CRLF don't change the output (P6)" (
+  job: Job,
+  first: Layout,
+  others: List<Layout>,
+) with scenarios {
+  lines = written(job.lines)
+  layouts = [first] + others
+  var padded = List<u8>()
+  for i, line in lines + [""] { padded.append(layouts[i % layouts.size].around(line)) }
+  with_tool(() => { expect job.run_on(padded) == job.run_on(lines.join("\n")) })
+}
