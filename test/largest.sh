@@ -1,0 +1,30 @@
+#!/bin/sh
+# Runs the built program, $PROGRAM, on a reading for every minute allowed, and on very long lines.
+set -eu
+
+# check CODE OUTPUT ARGUMENT... compares the exit code, and both streams together.
+check() {
+  expected_code=$1
+  printf '%b' "$2" > expected
+  shift 2
+  code=0
+  "$PROGRAM" "$@" > out 2>&1 || code=$?
+  diff expected out
+  [ "$code" = "$expected_code" ] || { echo "$*: exited with $code, not $expected_code"; exit 1; }
+}
+
+long_run_of() { head -c 100000000 /dev/zero | tr '\0' "$1"; }
+
+# At 6 °C above the datum, the largest target is reached in the very last minute.
+awk 'BEGIN { for (minute = 0; minute <= 1000000; minute++) printf "%07d,-001.00\r\n", minute }' > log
+check 0 'status certified\nmaturity 100000.0\nstrike 1000000\n' \
+  --target 100000 --datum -7 --max-gap 1 log
+check 1 'status pending\nmaturity 166.6\nestimate 600000000\n' \
+  --target 100000 --datum -1.01 --max-gap 1 < log
+{ cat log; echo 1000000,; } | check 2 'error: order 1000002\n' --target 1 --datum -7 --max-gap 1
+
+{ printf '0,20\n#'; long_run_of x; printf '\n60,20\n'; } |
+  check 0 'status certified\nmaturity 20.0\nstrike 60\n' --target 20 --datum 0 --max-gap 60
+long_run_of 0 | check 2 'error: malformed 1\n' --target 20 --datum 0 --max-gap 60
+{ long_run_of '\n'; echo hot; } |
+  check 2 'error: malformed 100000001\n' --target 20 --datum 0 --max-gap 60
