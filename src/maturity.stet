@@ -93,9 +93,9 @@ pub fn assess(target: Target, datum: Datum, max_gap: MaxGap, readings: Readings)
 
   var maturity = 0
   for i in 0..readings.size - 1 {
-    invariant maturity == maturity_at_reading(readings, datum, i)
+    // The loop only gets to reading i if there was no gap before it, and the target wasn't reached.
     invariant is_unbroken_to(readings, max_gap, i)
-    invariant every n in 0..=i { maturity_at_reading(readings, datum, n) < target }
+    invariant maturity == maturity_at_reading(readings, datum, i) and maturity < target
 
     start = readings[i]
     end = readings[i + 1]
@@ -108,6 +108,8 @@ pub fn assess(target: Target, datum: Datum, max_gap: MaxGap, readings: Readings)
     if maturity + gain * minutes >= target {
       wait = (target - maturity).ceil_div(gain)
       strike = start.minute + wait
+
+      // The target is reached at `strike` and not a minute sooner, and maturity never falls.
       proof terms.sums_agree(readings, datum, i, strike)
       proof terms.sums_agree(readings, datum, i, strike - 1)
       proof terms.never_falls(readings, datum, strike - 1)

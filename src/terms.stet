@@ -98,18 +98,11 @@ pub proof fn sums_agree(readings: [Reading], datum: Int, i: Int, minute: Int) {
 
   if minute > readings[i].minute {
     sums_agree(readings, datum, i, minute - 1)
-    finds_the_interval(readings, datum, readings.size - 1, i, minute - 1)
   } else if i > 0 {
     sums_agree(readings, datum, i - 1, minute)
   } else {
     starts_at_zero(readings, datum, minute)
   }
-}
-
-proof fn finds_the_interval(readings: [Reading], datum: Int, n: Int, i: Int, minute: Int) {
-  require is_rising(readings), 0 <= i < n < readings.size
-  require readings[i].minute <= minute < readings[i + 1].minute
-  claim rate_among_first(readings, datum, n, minute) == rate(readings, datum, i)
 }
 
 proof fn starts_at_zero(readings: [Reading], datum: Int, minute: Int) {
