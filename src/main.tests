@@ -1,4 +1,6 @@
 // These tests run the real main on a simulated machine.
+import io
+import system { FakeDisk, FakeEnv, FakeStdin, FakeStdout, FsError, OpenFile }
 import server/scenarios { CommandResult, run_command, write_file }
 
 fn with_tool(scene: fn()) { scenarios.run(main, autostart: false, scene) }
@@ -86,6 +88,110 @@ test "the arguments are checked before the file, and a file replaces standard in
     expect run_command("absent --target 30") == failed("missing-option")
     expect run_command("{usual} {each("absent", "-", "''", ".")}", "0,20\n") == failed("unreadable")
   })
+}
+
+// Input that stops being readable part of the way through. The simulated machine can't do that, so
+// these tests give main their own fakes.
+
+// Standard input that gives these bytes, and then fails where it would have ended.
+shared type BrokenStdin { unread: List<u8>, reason: FsError }
+
+BrokenStdin is Stdin {
+  fn read(edit self, _max_bytes: Int) -> Stdin.read { :failed(@reason) }
+
+  fn read_into(edit self, edit into: [u8]) -> Stdin.read_into {
+    count = min(into.size, @unread.size)
+    if count == 0 { return :failed(@reason) }
+    for i in 0..count { into[i] = @unread[i] }
+    @unread.remove_range(0, count)
+    :ok(count)
+  }
+
+  fn open_file(self) -> Stdin.open_file { :stream }
+  fn stat_file(self) -> Stdin.stat_file { :stream }
+}
+
+// A disk on which a read past the first `good_bytes` of the file `log` fails, or finds that another
+// program has just cut the file short.
+type Damage = bad_block | cut_short
+type DamagedDisk { good_bytes: Size, damage: Damage }
+
+DamagedDisk is Disk {
+  fn read_at_yielding(self, file: OpenFile, at: Int, edit into: [u8]) -> Disk.read_at_yielding {
+    if at + into.size > @good_bytes {
+      match @damage {
+        :bad_block => return :failed(:other)
+        :cut_short => io.open_to_write("log").resize(@good_bytes) catch e { panic("{e}") }
+      }
+    }
+
+    match Disk.read_at(file, at, edit into) {
+      :ok(count) => :ok(count)
+      :failed(reason) => :failed(reason)
+    }
+  }
+
+  forward open, open_like, open_to_change, open_above, save_target, draft, draft_in_turn, draft_like
+  forward create_to_replace, publish, copy_range, read_at, write_at, sync, sync_yielding
+  forward resize, reserve, truncate_and_reopen, size, stat_file, lock, is_locked, sync_parent
+  forward unlink, keep_open, free_space, close, real_path
+}
+
+shared type FakeStderr { written: List<u8> = [] }
+
+FakeStderr is Stderr {
+  fn write(edit self, bytes: [u8]) -> Stderr.write {
+    @written.extend(bytes)
+    :done
+  }
+}
+
+// Runs main on the caller's standard input and disk.
+fn run_main(arguments: Str) -> CommandResult {
+  var env = FakeEnv.new(), stdout = FakeStdout.new(), stderr = FakeStderr {}
+  env.arguments = arguments.words().map(word => copy word)
+  exit_code = with Env = take env, Stdout = edit stdout, Stderr = edit stderr { main() }
+  CommandResult { exit_code, stdout: stdout.out.utf8_lossy(), stderr: stderr.written.utf8_lossy() }
+}
+
+// A log for each way that a run can end once the input has been read.
+fn each_outcome() -> (Str, CommandResult) {
+  each(
+    ("0,20\n60,20\n120,20\n", certified("30.0", 90)),
+    ("0,20\n60,20\n", pending("20.0", "90")),
+    ("0,20\n61,20\n", refused("0.0", 0, 61)),
+    ("0,20\nhot\n60,20\n", failed("malformed 2")),
+    ("0,20\n30,121\n60,20\n", failed("range 2")),
+    ("0,20\n0,20\n60,20\n", failed("order 2")),
+    ("# none\n", failed("empty")),
+  )
+}
+
+test "standard input that fails after any number of bytes is unreadable"
+    with Fs, Disk, FileInfo, FileControl = FakeDisk.new() {
+  (log, outcome) = each_outcome()
+  with Stdin = FakeStdin.new(log) { expect run_main(usual) == outcome }
+
+  reason = each(FsError.other, :busy, :closed, :missing)
+  for good_bytes in 0..=log.size {
+    with Stdin = (BrokenStdin { unread: copy log.bytes[..good_bytes], reason }) {
+      expect run_main(usual) == failed("unreadable")
+    }
+  }
+}
+
+test "a file that fails or is cut short while it's read is unreadable"
+    with Fs, Disk, FileInfo, FileControl = FakeDisk.new(), Stdin = FakeStdin.new("") {
+  // The comment makes the file take several reads, of which the first decides the outcome.
+  (start, outcome) = each_outcome()
+  log = concat([start, "#".repeat(20_000)])
+  Fs.write_file("log", log)
+  expect run_main("{usual} log") == outcome
+
+  good_bytes = each(0, start.size, 4096, 10_000, log.size - 1)
+  with Disk = (DamagedDisk { good_bytes, damage: each(Damage.all) }) {
+    expect run_main("{usual} log") == failed("unreadable")
+  }
 }
 
 // Generated logs. Most steps and temperatures are near G and the datum, and the target is small, so
