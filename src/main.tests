@@ -1,29 +1,12 @@
 // These tests run the real main on a simulated machine.
 import io
+import random
 import system { FakeDisk, FakeEnv, FakeStdin, FakeStdout, FsError, OpenFile }
 import server/scenarios { CommandResult, run_command, write_file }
+import ./model { Entry, Settings, certified, failed, pending, refused }
+import ./samples
 
 fn with_tool(scene: fn()) { scenarios.run(main, autostart: false, scene) }
-
-fn certified(degree_hours: Str, strike: Int) -> CommandResult {
-  CommandResult { stdout: "status certified\nmaturity {degree_hours}\nstrike {strike}\n" }
-}
-
-fn pending(degree_hours: Str, estimate: Str) -> CommandResult {
-  CommandResult {
-    exit_code: 1,
-    stdout: "status pending\nmaturity {degree_hours}\nestimate {estimate}\n",
-  }
-}
-
-fn refused(degree_hours: Str, start: Int, end: Int) -> CommandResult {
-  stdout = "status refused\nmaturity {degree_hours}\ngap {start} {end}\n"
-  CommandResult { exit_code: 3, stdout, stderr: "refused: gap\n" }
-}
-
-fn failed(message: Str) -> CommandResult {
-  CommandResult { exit_code: 2, stderr: "error: {message}\n" }
-}
 
 const usual = "--target 30 --datum 0 --max-gap 60"
 
@@ -224,34 +207,14 @@ fn Job.run_on(self, log: [u8]) -> CommandResult {
   run_command("--target {@target} --datum {degrees(@datum)} --max-gap {@max_gap}", log)
 }
 
-fn tenths_text(units: Int) -> Text { "{units / 12_000}.{units % 12_000 / 1200}" }
-
-// The spec's rules, a minute at a time and with no division. It calls none of the program's code.
 fn Job.model(self) -> CommandResult {
-  var previous: (Int, Int)? = none, minute = -1, units = 0
+  var entries = List<Entry>(), minute = -1
   for line in @lines {
     minute += line.pause
-    temperature = line.temperature else continue
-    if previous is some((start, start_temperature)) {
-      if minute - start > @max_gap { return refused(tenths_text(units), start, minute) }
-      for now in start + 1..=minute {
-        units += max(0, start_temperature + temperature - 2 * @datum)
-        if units >= 12_000 * @target { return certified(tenths_text(units), now) }
-      }
-    }
-
-    previous = (minute, temperature)
+    entries.push((minute, line.temperature.map(hundredths => Int(hundredths))))
   }
 
-  (last_minute, last_temperature) = previous else return failed("empty")
-  if last_temperature <= @datum { return pending(tenths_text(units), "none") }
-  var estimate = last_minute, projected = units
-  while projected < 12_000 * @target {
-    estimate += 1
-    projected += 2 * (last_temperature - @datum)
-  }
-
-  pending(tenths_text(units), "{estimate}")
+  Settings { target: @target, datum: @datum, max_gap: @max_gap }.verdict(entries)
 }
 
 test "the whole output matches a minute-by-minute model" (job: Job) with scenarios {
@@ -300,4 +263,40 @@ test "comments, empty lines and CRLF don't change the output (P6)" (
   var padded = List<u8>()
   for i, line in lines + [""] { padded.append(layouts[i % layouts.size].around(line)) }
   with_tool(() => { expect job.run_on(padded) == job.run_on(lines.join("\n")) })
+}
+
+// Logs from the whole of the spec's Limits.
+
+test "the output matches the model for any settings, minutes and temperatures" (seed: u64)
+    with scenarios {
+  var rng = random.new(seed)
+  with_tool(
+    () => for _ in 0..10 {
+      sample = samples.valid(edit rng)
+      expect run_command(sample.arguments, sample.lines.join("\n"))
+        == sample.settings.verdict(sample.entries)
+    }
+  )
+}
+
+test "those samples reach every status at the far ends of the limits" {
+  var rng = random.new(1), reached = Set<(Int, Text)>()
+  for _ in 0..2000 {
+    sample = samples.valid(edit rng)
+    code = sample.settings.verdict(sample.entries).exit_code
+    if sample.settings.target > 10_000 { reached.add((code, "large target")) }
+    if sample.settings.max_gap == 1 { reached.add((code, "least G")) }
+    if sample.settings.max_gap == 1440 { reached.add((code, "greatest G")) }
+    if sample.entries.any(entry => entry.1 == -5000) { reached.add((code, "coldest")) }
+    if sample.entries.any(entry => entry.1 == 12_000) { reached.add((code, "hottest")) }
+    if sample.entries.first() is some((start, _)) and start > 990_000 {
+      reached.add((code, "late start"))
+    }
+  }
+
+  for code in [0, 1, 3] {
+    for end in ["large target", "least G", "greatest G", "coldest", "hottest", "late start"] {
+      expect reached.has((code, copy end))
+    }
+  }
 }
