@@ -265,7 +265,7 @@ test "comments, empty lines and CRLF don't change the output (P6)" (
   with_tool(() => { expect job.run_on(padded) == job.run_on(lines.join("\n")) })
 }
 
-// Logs from the whole of the spec's Limits.
+// Logs from the whole of the spec's Limits, first valid and then with faults.
 
 test "the output matches the model for any settings, minutes and temperatures" (seed: u64)
     with scenarios {
@@ -298,5 +298,31 @@ test "those samples reach every status at the far ends of the limits" {
     for end in ["large target", "least G", "greatest G", "coldest", "hottest", "late start"] {
       expect reached.has((code, copy end))
     }
+  }
+}
+
+test "a log with faults fails as the model does, and on the same line" (seed: u64) with scenarios {
+  var rng = random.new(seed)
+  with_tool(
+    () => for _ in 0..20 {
+      sample = samples.valid(edit rng)
+      log = sample.disturbed_log(edit rng)
+      expect run_command(sample.arguments, log) == sample.settings.outcome(log)
+    }
+  )
+}
+
+test "those logs reach every outcome, and each fault on early and late lines" {
+  var rng = random.new(1), reached = Set<Text>()
+  for _ in 0..3000 {
+    sample = samples.valid(edit rng)
+    outcome = sample.settings.outcome(sample.disturbed_log(edit rng))
+    reached.add((outcome.stdout + outcome.stderr).lines()[0])
+  }
+
+  for status in ["certified", "pending", "refused"] { expect reached.has("status {status}") }
+  expect reached.has("error: empty")
+  for word in ["malformed", "range", "order"] {
+    for line_number in [2, 10, 30] { expect reached.has("error: {word} {line_number}") }
   }
 }

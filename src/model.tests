@@ -59,3 +59,62 @@ pub fn Settings.verdict(self, entries: [Entry]) -> CommandResult {
 
   pending(tenths_text(units), "{last_minute + wait + 1}")
 }
+
+// Every way to write a number's digits, point and sign, with 9 standing for any digit.
+fn shapes(signs: [Str], max_digits: Int, endings: [Str]) -> List<Text> {
+  var all = List<Text>()
+  for sign in signs {
+    for digits in 1..=max_digits {
+      for ending in endings { all.push("{sign}{"9".repeat(digits)}{ending}") }
+    }
+  }
+
+  all
+}
+
+const minute_shapes = shapes([""], 7, [""])
+const temperature_shapes = shapes(["", "-"], 3, ["", ".9", ".99"])
+
+fn has_shape(text: [u8], allowed: [Text]) -> Bool {
+  shape = text.map(byte => if byte.is_digit() { '9' } else { byte })
+  allowed.any(one => one.bytes == shape[..])
+}
+
+// The value in hundredths of a number that has one of those shapes.
+fn hundredths_in(text: [u8]) -> Int {
+  var value = 0, place = 100, is_past_point = false
+  for byte in text {
+    if byte == '.' { is_past_point = true }
+    if not byte.is_digit() { continue }
+    if is_past_point { place /= 10 } else { value *= 10 }
+    value += place * (Int(byte) - 48)
+  }
+
+  if text[0] == '-' { -value } else { value }
+}
+
+// The outcome for any bytes at all, with the whole log in memory and no line cut short.
+pub fn Settings.outcome(self, log: [u8]) -> CommandResult {
+  var entries = List<Entry>()
+  for index, ended in log.split('\n').list() {
+    line = if ended.last() == '\r' { ended[..ended.size - 1] } else { ended }
+    if line.is_empty() or line[0] == '#' { continue }
+
+    fields = line.split(',').list()
+    is_well_formed = fields.size == 2
+      and has_shape(fields[0], minute_shapes)
+      and (fields[1].is_empty() or has_shape(fields[1], temperature_shapes))
+    if not is_well_formed { return failed("malformed {index + 1}") }
+
+    minute = hundredths_in(fields[0]) / 100
+    measured: Int? = if fields[1].is_empty() { none } else { hundredths_in(fields[1]) }
+    if minute > 1_000_000 or (measured is some(value) and not -5000 <= value <= 12_000) {
+      return failed("range {index + 1}")
+    }
+
+    if entries.any(entry => entry.0 >= minute) { return failed("order {index + 1}") }
+    entries.push((minute, measured))
+  }
+
+  @verdict(entries)
+}

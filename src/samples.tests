@@ -69,3 +69,61 @@ pub fn valid(edit rng: Rng) -> Sample {
 
   Sample { settings, entries, arguments: options.join(" "), lines }
 }
+
+// Fields on both sides of each limit on form and range. Paired up, they put two faults in one line.
+const odd_minutes: List<Text> = [
+  "", "0", "-0", "+5", "5.0", "1000000", "1000001", "9999999", "0000000", "00000000",
+]
+
+const odd_temperatures: List<Text> = [
+  "", "-", "20", "20.", ".5", "20.123", "0020", "20,", "-50", "-050.00", "-50.01", "120", "120.01",
+  "-999.99",
+]
+
+fn odd_byte(edit rng: Rng) -> u8 {
+  if rng.chance(0.2) { return u8(rng.below(256)) }
+  telling = "0019,.-+# \r\r\n/:".bytes
+  telling[rng.below(telling.size)]
+}
+
+// Makes one change at line `at`, which may or may not leave the log valid.
+fn disturb(edit rng: Rng, edit lines: List<List<u8>>, at: Int) {
+  other = rng.below(lines.size)
+  column = rng.below(lines[at].size + 1)
+  minute = odd_minutes[rng.below(odd_minutes.size)]
+  temperature = odd_temperatures[rng.below(odd_temperatures.size)]
+  match rng.below(11) {
+    0 => lines[at].insert(column, odd_byte(edit rng))
+    1 => if column < lines[at].size { lines[at][column] = odd_byte(edit rng) }
+    2 => if column < lines[at].size { lines[at].remove(column) }
+    3 => lines[at].truncate(column)
+    4 => for _ in 0..rng.below(30) { lines[at].push(odd_byte(edit rng)) }
+    5 => lines[at] = concat([minute, ",", temperature])
+    6 => lines.insert(at, concat([lines[other].cut(',').0, ",", temperature]))
+    7 => lines.insert(at + 1, copy lines[at])
+    8 => lines[at] = concat([lines[at].cut(',').0, ",{rng.between(-99, 199)}"])
+    9 => lines[at] = concat(["{rng.between(900_000, 2_000_000)},", lines[at].cut(',').1 else []])
+    else => lines.swap(at, other)
+  }
+}
+
+// The sample's log with comments, empty lines, mixed line ends, and up to three changes.
+pub fn Sample.disturbed_log(self, edit rng: Rng) -> List<u8> {
+  var lines = List<List<u8>>()
+  for line in @lines + [""] {
+    if rng.chance(0.1) { lines.push([]) }
+    if rng.chance(0.1) {
+      lines.push(concat(["#", rng.bytes(rng.below(40))]).filter(b => b != '\n'))
+    }
+
+    lines.push(copy line.bytes)
+  }
+
+  for _ in 0..rng.below(4) { disturb(edit rng, edit lines, rng.below(lines.size)) }
+  for edit line in lines {
+    if rng.chance(0.3) { line.push('\r') }
+  }
+
+  if rng.chance(0.5) { _ = lines.pop() }
+  lines.join(['\n'])
+}
