@@ -1,6 +1,7 @@
 // These tests run the real main on a simulated machine.
 import io
 import random
+import shlex
 import system { FakeDisk, FakeEnv, FakeStdin, FakeStdout, FsError, OpenFile }
 import server/scenarios { CommandResult, run_command, write_file }
 import ./model { Entry, Settings, certified, failed, pending, refused }
@@ -324,5 +325,34 @@ test "those logs reach every outcome, and each fault on early and late lines" {
   expect reached.has("error: empty")
   for word in ["malformed", "range", "order"] {
     for line_number in [2, 10, 30] { expect reached.has("error: {word} {line_number}") }
+  }
+}
+
+test "a command line with faults fails as the model does" (seed: u64) with scenarios {
+  var rng = random.new(seed)
+  with_tool(
+    () => for _ in 0..20 {
+      sample = samples.valid(edit rng)
+      arguments = sample.disturbed_arguments(edit rng)
+      files = Map.of_pairs<Text, Text>([("log", sample.lines.join("\n")), ("-", "hot")])
+      for name, contents in files { write_file(name, contents) }
+
+      input = "0,25\n1,25\n"
+      expect run_command(shlex.join(arguments.map(word => word[..])), input)
+        == model.run(arguments, files, input)
+    }
+  )
+}
+
+test "those command lines reach every fault of theirs, and a verdict" {
+  var rng = random.new(1), reached = Set<Text>()
+  for _ in 0..200 {
+    arguments = samples.valid(edit rng).disturbed_arguments(edit rng)
+    reached.add(model.run(arguments, Map(), "0,25\n").stderr)
+  }
+
+  expect reached.has("")
+  for word in ["missing-option", "bad-option", "unreadable"] {
+    expect reached.has("error: {word}\n")
   }
 }

@@ -118,3 +118,44 @@ pub fn Settings.outcome(self, log: [u8]) -> CommandResult {
 
   @verdict(entries)
 }
+
+const target_shapes = shapes([""], 6, [""])
+const max_gap_shapes = shapes([""], 4, [""])
+
+// An option's value as `Settings` holds it, or none if it has the wrong form or range.
+fn option_value(name: Str, text: Str) -> Int? {
+  (allowed, divisor, low, high) = match name {
+    "--target" => (target_shapes, 100, 1, 100_000)
+    "--datum" => (temperature_shapes, 1, -2000, 2000)
+    else => (max_gap_shapes, 100, 1, 1440)
+  }
+
+  if not has_shape(text, allowed) { return none }
+  value = hundredths_in(text) / divisor
+  if low <= value <= high { value } else { none }
+}
+
+// A whole run, with these files on the disk and `input` on standard input.
+pub fn run(arguments: [Text], files: Map<Text, Text>, input: Str) -> CommandResult {
+  var values = Map<Text, Int>(), file: Text? = none, open_option: Text? = none
+  for argument in arguments {
+    if open_option.take() is some(name) {
+      values[name] = option_value(name, argument) else return failed("bad-option")
+    } else if argument is "--target" | "--datum" | "--max-gap" and not values.has(argument) {
+      open_option = argument
+    } else if argument.starts_with("--") or file is not none {
+      return failed("bad-option")
+    } else {
+      file = argument
+    }
+  }
+
+  settings = Settings {
+    target: values.get("--target") else return failed("missing-option"),
+    datum: values.get("--datum") else return failed("missing-option"),
+    max_gap: values.get("--max-gap") else return failed("missing-option"),
+  }
+
+  name = file else return settings.outcome(input)
+  settings.outcome(files.get(name) else return failed("unreadable"))
+}

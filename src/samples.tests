@@ -127,3 +127,29 @@ pub fn Sample.disturbed_log(self, edit rng: Rng) -> List<u8> {
   if rng.chance(0.5) { _ = lines.pop() }
   lines.join(['\n'])
 }
+
+// Options, names of files, and values on both sides of each limit on form and range.
+const odd_arguments: List<Text> = [
+  "--target", "--datum", "--max-gap", "--", "--Target", "--max", "--target=5", "-target", "", "-",
+  "log", "absent", "0", "1", "-1", "1.5", "20", "20.01", "-20", "-20.01", "0020", "1440", "1441",
+  "00060", "100000", "100001", "0000030", "+1", " 1",
+]
+
+// The sample's arguments, perhaps with the file `log`, and with up to three changes.
+pub fn Sample.disturbed_arguments(self, edit rng: Rng) -> List<Text> {
+  var words = @arguments.words().map(word => copy word)
+  if rng.chance(0.5) { words.insert(2 * rng.below(4), "log") }
+  for _ in 0..rng.below(4) {
+    at = rng.below(words.size)
+    word = odd_arguments[rng.below(odd_arguments.size)]
+    match rng.below(5) {
+      0 => words.insert(at, word)
+      1 => words.push(word)
+      2 => words.remove(at)
+      3 => words.swap(at, rng.below(words.size))
+      else => words[at] = word
+    }
+  }
+
+  words
+}
