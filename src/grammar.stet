@@ -27,3 +27,30 @@ pub spec fn hundredths(text: [u8]) -> Int {
     + (if decimals.size > 1 { decimals[1] - '0' } else { 0 })
   if text.size > 0 and text[0] == '-' { -magnitude } else { magnitude }
 }
+
+// A line's text, which is what's left once one CR at its end is dropped.
+pub spec fn text_of(line: [u8]) -> [u8] {
+  if line.size > 0 and line[line.size - 1] == '\r' { line[..line.size - 1] } else { line }
+}
+
+pub spec fn is_ignored(text: [u8]) -> Bool { text.size == 0 or text[0] == '#' }
+
+// `MINUTE,TEMPERATURE`, where the temperature may be empty.
+pub spec fn is_well_formed(text: [u8]) -> Bool {
+  text.cut(',') is (minute, some(temperature))
+    and is_whole(minute, 7)
+    and (temperature.size == 0 or is_temperature(temperature))
+}
+
+pub spec fn minute_in(text: [u8]) -> Int { whole(text.cut(',').0) }
+
+// It's none for a missed reading.
+pub spec fn temperature_in(text: [u8]) -> Int? {
+  field = text.cut(',').1 else []
+  if field.size == 0 { none } else { hundredths(field) }
+}
+
+pub spec fn is_in_range(text: [u8]) -> Bool {
+  minute_in(text) <= 1_000_000
+    and if temperature_in(text) is some(temperature) { -5000 <= temperature <= 12_000 }
+}

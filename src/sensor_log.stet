@@ -1,6 +1,7 @@
 // Checks a temperature log, a piece at a time, and collects its readings. Minutes have to rise and
 // are limited, so its memory is bounded however long the log or any line in it is.
 import ./failure { Failure }
+import ./grammar
 import ./maturity { Minute, Reading, Readings, Temperature }
 import ./numbers
 
@@ -59,6 +60,14 @@ fn Parser.accept_line(edit self) {
 
 // Reads `MINUTE,TEMPERATURE`. The form of both fields is checked before the range of either.
 fn parse_line(line: [u8], line_number: Int) -> (Minute, Temperature?) {
+  claim if not grammar.is_well_formed(line) {
+    fails Failure.malformed(line_number)
+  } else if not grammar.is_in_range(line) {
+    fails Failure.range(line_number)
+  } else {
+    succeeds and result.0 == grammar.minute_in(line) and result.1 == grammar.temperature_in(line)
+  }
+
   (minute_field, some(temperature_field)) = line.cut(',') else fail Failure.malformed(line_number)
   number = numbers.parse_whole(minute_field, 7) else fail Failure.malformed(line_number)
   hundredths = numbers.parse_hundredths(temperature_field)
