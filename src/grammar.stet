@@ -1,5 +1,7 @@
 // What the text of an option or a log means, for the claims on the code that reads it. Like
 // terms.stet, it's written from the spec's words, limits included, and calls none of the code.
+import ./failure { Failure }
+import ./maturity { Reading }
 
 // 1 to `max_digits` digits.
 pub spec fn is_whole(text: [u8], max_digits: Int) -> Bool {
@@ -53,4 +55,75 @@ pub spec fn temperature_in(text: [u8]) -> Int? {
 pub spec fn is_in_range(text: [u8]) -> Bool {
   minute_in(text) <= 1_000_000
     and if temperature_in(text) is some(temperature) { -5000 <= temperature <= 12_000 }
+}
+
+// A log's lines. If it ends in LF the last is empty, and so is ignored.
+pub spec fn lines_of(log: [u8]) -> List<List<u8>> { log.parts('\n') }
+
+// The minute of the last line that isn't ignored, missed readings included (R9).
+pub spec fn latest_minute(lines: [List<u8>]) -> Int? {
+  line = lines.last() else return none
+  text = text_of(line)
+  if is_ignored(text) { latest_minute(lines[..lines.size - 1]) } else { minute_in(text) }
+}
+
+pub type Fault = malformed | range | order
+
+// What's wrong with the line that comes after `earlier`: its form, then its range, then its order.
+pub spec fn fault_of(earlier: [List<u8>], line: [u8]) -> Fault? {
+  text = text_of(line)
+  if is_ignored(text) { return none }
+  if not is_well_formed(text) { return :malformed }
+  if not is_in_range(text) { return :range }
+  if latest_minute(earlier) is some(latest) and minute_in(text) <= latest { return :order }
+  none
+}
+
+// The fault that's nearest the top, and its line's number, counting every line from 1.
+pub spec fn first_fault(lines: [List<u8>]) -> (Fault, Int)? {
+  line = lines.last() else return none
+  earlier = lines[..lines.size - 1]
+  if first_fault(earlier) is some(found) { return found }
+  if fault_of(earlier, line) is some(fault) { (fault, lines.size) } else { none }
+}
+
+// The minute and temperature of each line that's neither ignored nor a missed reading, in order
+// (R2).
+pub spec fn readings_in(lines: [List<u8>]) -> List<(Int, Int)> {
+  line = lines.last() else return []
+  text = text_of(line)
+  earlier = readings_in(lines[..lines.size - 1])
+  if is_ignored(text) { return earlier }
+  temperature = temperature_in(text) else return earlier
+  earlier + [(minute_in(text), temperature)]
+}
+
+// These are the lines' readings, with none lost, added, changed or moved.
+pub spec fn are_readings_in(lines: [List<u8>], readings: [Reading]) -> Bool {
+  expected = readings_in(lines)
+  readings.size == expected.size and every i, reading in readings {
+    reading.minute == expected[i].0 and reading.temperature == expected[i].1
+  }
+}
+
+// `failure` names the lines' first fault and its line.
+pub spec fn is_first_fault(lines: [List<u8>], failure: Failure) -> Bool {
+  (fault, line_number) = first_fault(lines) else return false
+  match fault {
+    :malformed => failure is :malformed(reported) and reported == line_number
+    :range => failure is :range(reported) and reported == line_number
+    :order => failure is :order(reported) and reported == line_number
+  }
+}
+
+// The log is valid, and has these readings.
+pub spec fn reads_as(log: [u8], readings: [Reading]) -> Bool {
+  first_fault(lines_of(log)) is none and are_readings_in(lines_of(log), readings)
+}
+
+// The log has to be rejected with this failure. A line's fault comes before `empty`.
+pub spec fn fails_as(log: [u8], failure: Failure) -> Bool {
+  lines = lines_of(log)
+  if first_fault(lines) is not none { return is_first_fault(lines, failure) }
+  failure is :empty and readings_in(lines).size == 0
 }

@@ -15,24 +15,48 @@ pub type Parser {
   line: List<u8> = [],            // The start of the line that hasn't ended yet.
   line_number: Int = 1,
   first_fault: Failure? = none,
+  pub readonly fed: ProofOnly<List<u8>> = proof_only([]),  // All of the log so far.
 }
   claim every i in 1..@readings.size { @readings[i - 1].minute < @readings[i].minute }
   claim if @readings.last() is some(last) {
     @latest_minute is some(latest) and last.minute <= latest
   }
 
-pub fn Parser.new() -> Parser { Parser {} }
+  // It holds what the spec says of the lines that have ended, however they were cut into pieces.
+  claim if @first_fault is some(fault) {
+    grammar.is_first_fault(ended_lines(@fed), fault)
+  } else {
+    grammar.first_fault(ended_lines(@fed)) is none
+      and grammar.are_readings_in(ended_lines(@fed), @readings)
+      and @latest_minute == grammar.latest_minute(ended_lines(@fed))
+      and @line_number == ended_lines(@fed).size + 1
+      and @line == kept_part(open_line(@fed))
+  }
+
+pub fn Parser.new() -> Parser {
+  claim result.fed == []
+
+  Parser {}
+}
 
 // Takes the log's next bytes, which may end anywhere in a line. A fault is held for `finish`, since
 // input that turns out to be unreadable has to be reported first.
 pub fn Parser.feed(edit self, bytes: [u8]) {
-  for byte in bytes {
-    if byte == '\n' { @end_line() } else if @line.size < max_kept_bytes { @line.push(byte) }
+  claim @fed == old @fed + bytes
+
+  for at, byte in bytes {
+    invariant @fed == old @fed + bytes[..at]
+
+    if byte == '\n' { @end_line() } else { @extend_line(byte) }
   }
 }
 
 // Ends the log, and returns its readings without the missed ones, or fails with its first fault.
 pub fn Parser.finish(take self) -> Readings {
+  claim if succeeds { grammar.reads_as(old @fed, result) }
+  claim if fails failure { grammar.fails_as(old @fed, failure) }
+
+  proof next_byte(@fed, '\n')
   @end_line()
   if @first_fault is some(fault) { fail fault }
   if @readings.is_empty() { fail Failure.empty }
@@ -41,21 +65,45 @@ pub fn Parser.finish(take self) -> Readings {
   @readings
 }
 
-fn Parser.end_line(edit self) {
+fn Parser.extend_line(edit self, byte: u8) {
+  proved require byte != '\n'
+  claim @fed == old @fed + [byte]
+
+  proof next_byte(@fed, byte)
+  @fed = proof_only(@fed + [byte])
+  if @line.size < max_kept_bytes { @line.push(byte) }
+}
+
+// Without `inline`, the loop in `feed` was measured at three times as slow on long comments.
+inline fn Parser.end_line(edit self) {
+  claim @fed == old @fed + ['\n']
+
+  proof next_byte(@fed, '\n')
+  proof kept_part_is_enough(open_line(@fed))
+  @fed = proof_only(@fed + ['\n'])
   if @first_fault is not none { return }
-  @accept_line() catch fault { @first_fault = fault }
+  accept_line(@line, @line_number, edit @latest_minute, edit @readings) catch fault {
+    @first_fault = fault
+  }
+
   @line.clear()
   @line_number += 1
 }
 
-fn Parser.accept_line(edit self) {
-  line = @line.strip_suffix("\r") else @line[..]
+// This takes fields and not the Parser, whose claims don't hold halfway through a line.
+fn accept_line(
+  kept: [u8],
+  line_number: Int,
+  edit latest_minute: Minute?,
+  edit readings: List<Reading>,
+) {
+  line = kept.strip_suffix("\r") else kept
   if line.is_empty() or line.starts_with("#") { return }
 
-  (minute, measured) = parse_line(line, @line_number)
-  if @latest_minute is some(latest) and minute <= latest { fail Failure.order(@line_number) }
-  @latest_minute = minute
-  if measured is some(temperature) { @readings.push(Reading { minute, temperature }) }
+  (minute, measured) = parse_line(line, line_number)
+  if latest_minute is some(latest) and minute <= latest { fail Failure.order(line_number) }
+  latest_minute = minute
+  if measured is some(temperature) { readings.push(Reading { minute, temperature }) }
 }
 
 // Reads `MINUTE,TEMPERATURE`. The form of both fields is checked before the range of either.
@@ -76,4 +124,49 @@ fn parse_line(line: [u8], line_number: Int) -> (Minute, Temperature?) {
   minute = Minute.of(number) else fail Failure.range(line_number)
   measured = hundredths else return (minute, none)
   (minute, Temperature.of(measured) else fail Failure.range(line_number))
+}
+
+// The lines that an LF has ended, and the one after them.
+spec fn ended_lines(log: [u8]) -> List<List<u8>> {
+  lines = grammar.lines_of(log)
+  lines[..lines.size - 1]
+}
+
+spec fn open_line(log: [u8]) -> [u8] {
+  lines = grammar.lines_of(log)
+  lines[lines.size - 1]
+}
+
+spec fn kept_part(line: [u8]) -> [u8] { line[..min(line.size, max_kept_bytes)] }
+
+proof fn next_byte(log: [u8], byte: u8) {
+  decreases log.size
+  claim if byte == '\n' {
+    ended_lines(log + [byte]) == ended_lines(log) + [open_line(log)]
+      and ended_lines(log + [byte]) == grammar.lines_of(log)
+      and open_line(log + [byte]) == []
+  } else {
+    ended_lines(log + [byte]) == ended_lines(log)
+      and open_line(log + [byte]) == open_line(log) + [byte]
+  }
+
+  if log.cut('\n') is (first, some(rest)) {
+    next_byte(rest, byte)
+    prove log + [byte] == first + ['\n'] + (rest + [byte])
+    parts_join(first, '\n', rest + [byte])
+    parts_join(first, '\n', rest)
+  } else if byte == '\n' {
+    parts_join(log, '\n', [])
+  } else {
+    parts_one(log, '\n')
+    parts_one(log + [byte], '\n')
+  }
+}
+
+// A line that's cut short means what the whole line does.
+proof fn kept_part_is_enough(line: [u8]) {
+  spec whole = grammar.text_of(line)
+  spec kept = grammar.text_of(kept_part(line))
+  claim grammar.is_ignored(kept) == grammar.is_ignored(whole)
+  claim kept == whole or not (grammar.is_well_formed(kept) or grammar.is_well_formed(whole))
 }
