@@ -4,17 +4,53 @@
 must only panic explicitly
 
 import io
+import system
 import ./failure { Failure }
+import ./grammar
 import ./maturity { Assessment, Readings, units_per_degree_hour }
 import ./options
 import ./sensor_log
 
 const units_per_tenth = units_per_degree_hour / 10
 
+// The input couldn't be opened, or one of its reads failed.
+spec fn has_input_failed() -> Bool { io.reader_or_stdin failed _ or io.Reader.fill failed _ }
+
+// Every read of the input has agreed with `log`, and so has the place where it ended.
+spec fn input_was(log: [u8]) -> Bool {
+  any io.reader_or_stdin(_) returned input { io.holds(input.name, log) }
+}
+
 fn read_log(file: Path?) -> Readings {
+  claim never uses files except [files.read]
+  claim before io.reader_or_stdin(path) { identical(path, file) }
+  claim io.reader_or_stdin.calls.size == 1
+
+  // Input that breaks off is unreadable, whatever came before.
+  claim (fails Failure.unreadable) == has_input_failed()
+
+  // Otherwise the answer is the spec's, for all of the input.
+  claim every log: List<u8> {
+    if input_was(log) and not has_input_failed() {
+      (if succeeds { grammar.reads_as(log, result) })
+        and if fails failure { grammar.fails_as(log, failure) }
+    }
+  }
+
   var parser = sensor_log.Parser.new()
   {
-    for chunk in io.reader_or_stdin(file) { parser.feed(chunk) }
+    var input = io.reader_or_stdin(file)
+    while input.fill(1) > 0 {
+      invariant input.end == system.no_limit
+      invariant every log: List<u8> {
+        if io.holds(input.name, log) {
+          input.position() <= log.size and parser.fed == log[..input.position()]
+        }
+      }
+
+      parser.feed(input.buffered())
+      input.skip(input.buffered().size)
+    }
   } catch _ {
     fail Failure.unreadable
   }
