@@ -1,7 +1,8 @@
-// What the text of an option or a log means, for the claims on the code that reads it. Like
-// terms.stet, it's written from the spec's words, limits included, and calls none of the code.
+// What the text of an option, a log or the output means, for the claims on the code that reads and
+// writes them. Like terms.stet, it's written from the spec's words, limits included, and calls none
+// of the code.
 import ./failure { Failure }
-import ./maturity { Reading }
+import ./maturity { Assessment, Reading }
 
 // 1 to `max_digits` digits.
 pub spec fn is_whole(text: [u8], max_digits: Int) -> Bool {
@@ -126,4 +127,24 @@ pub spec fn fails_as(log: [u8], failure: Failure) -> Bool {
   lines = lines_of(log)
   if first_fault(lines) is not none { return is_first_fault(lines, failure) }
   failure is :empty and readings_in(lines).size == 0
+}
+
+// `output` is the three lines for this assessment. A °C·h is 12000 units, and a tenth 1200 (R1).
+pub spec fn is_report_of(assessment: Assessment, output: [u8]) -> Bool {
+  degree_hours = assessment.maturity / 12_000
+  tenth = assessment.maturity % 12_000 / 1200
+  maturity = "maturity {degree_hours}.{tenth}"
+  output == match assessment.status {
+    :certified(strike) => "status certified\n{maturity}\nstrike {strike}\n"
+    :pending(some(estimate)) => "status pending\n{maturity}\nestimate {estimate}\n"
+    :pending(none) => "status pending\n{maturity}\nestimate none\n"
+    :refused(start, end) => "status refused\n{maturity}\ngap {start} {end}\n"
+  }
+}
+
+// The units that someone would take a printed maturity, such as `20.5`, to stand for.
+pub spec fn units_shown(text: [u8]) -> Int? {
+  (degree_hours, some(tenth)) = text.cut('.') else return none
+  if not (is_whole(degree_hours, 19) and is_whole(tenth, 1)) { return none }
+  12_000 * whole(degree_hours) + 1200 * whole(tenth)
 }

@@ -58,8 +58,21 @@ fn read_log(file: Path?) -> Readings {
   parser.finish()
 }
 
+// °C·h with one decimal, rounded down.
+fn maturity_text(units: Size) -> Text {
+  // The harm: read back, it's never more than the real maturity. Nor is it a tenth less.
+  claim grammar.units_shown(result) is some(shown) and shown <= units < shown + 1200
+
+  tenths = units / units_per_tenth
+  proof number_reads_back(tenths / 10, 0)
+  proof number_reads_back(tenths % 10, 0)
+  "{tenths / 10}.{tenths % 10}"
+}
+
 // The three lines of output.
 fn report(assessment: Assessment) -> Text {
+  claim grammar.is_report_of(assessment, result)
+
   (status, detail) = match assessment.status {
     :certified(strike) => ("certified", "strike {strike}")
     :pending(some(estimate)) => ("pending", "estimate {estimate}")
@@ -67,8 +80,7 @@ fn report(assessment: Assessment) -> Text {
     :refused(start, end) => ("refused", "gap {start} {end}")
   }
 
-  tenths = assessment.maturity / units_per_tenth
-  "status {status}\nmaturity {tenths / 10}.{tenths % 10}\n{detail}\n"
+  "status {status}\nmaturity {maturity_text(assessment.maturity)}\n{detail}\n"
 }
 
 fn run() -> Assessment {
