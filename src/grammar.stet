@@ -31,6 +31,19 @@ pub spec fn hundredths(text: [u8]) -> Int {
   if text.size > 0 and text[0] == '-' { -magnitude } else { magnitude }
 }
 
+// The options' values, or none for the wrong form or range. The target is in units (R1).
+pub spec fn target_in(text: [u8]) -> Int? {
+  if is_whole(text, 6) and 1 <= whole(text) <= 100_000 { 12_000 * whole(text) } else { none }
+}
+
+pub spec fn datum_in(text: [u8]) -> Int? {
+  if is_temperature(text) and -2000 <= hundredths(text) <= 2000 { hundredths(text) } else { none }
+}
+
+pub spec fn max_gap_in(text: [u8]) -> Int? {
+  if is_whole(text, 4) and 1 <= whole(text) <= 1440 { whole(text) } else { none }
+}
+
 // A line's text, which is what's left once one CR at its end is dropped.
 pub spec fn text_of(line: [u8]) -> [u8] {
   if line.size > 0 and line[line.size - 1] == '\r' { line[..line.size - 1] } else { line }

@@ -2,16 +2,41 @@
 // from the spec's: it takes `--target=N`, `--` and `--help`, and rejects a FILE such as `-x`.
 import system { Setting }
 import ./failure { Failure }
+import ./grammar
 import ./maturity { Datum, MaxGap, Target, units_per_degree_hour }
 import ./numbers
 
 pub data Options { target: Target, datum: Datum, max_gap: MaxGap, file: Path? }
 
+// The argument that follows `name` is one for which `is_it` holds.
+spec fn is_given(arguments: [Setting], name: Str, is_it: fn([u8]) -> Bool) -> Bool {
+  any i in 1..arguments.size { arguments[i - 1] == name and is_it(arguments[i]) }
+}
+
 // Fails with the first fault from the left, and only then for an absent option.
 pub fn parse(arguments: [Setting]) -> Options {
+  // Each value is the one that follows its option's name.
+  claim if succeeds {
+    is_given(arguments, "--target", text => grammar.target_in(text) == result.target)
+      and is_given(arguments, "--datum", text => grammar.datum_in(text) == result.datum)
+      and is_given(arguments, "--max-gap", text => grammar.max_gap_in(text) == result.max_gap)
+  }
+
   var target: Target? = none, datum: Datum? = none, max_gap: MaxGap? = none, file: Path? = none
   var at = 0
   while arguments.get(at) is some(argument) {
+    invariant if target is some(value) {
+      is_given(arguments, "--target", text => grammar.target_in(text) == value)
+    }
+
+    invariant if datum is some(value) {
+      is_given(arguments, "--datum", text => grammar.datum_in(text) == value)
+    }
+
+    invariant if max_gap is some(value) {
+      is_given(arguments, "--max-gap", text => grammar.max_gap_in(text) == value)
+    }
+
     if argument == "--target" and target is none {
       target = parse_target(take_value(arguments, edit at)) else fail Failure.bad_option
     } else if argument == "--datum" and datum is none {
@@ -42,10 +67,20 @@ fn take_value(arguments: [Setting], edit at: Int) -> Str {
 }
 
 fn parse_target(text: Str) -> Target? {
+  claim result == grammar.target_in(text)
+
   degree_hours = try numbers.parse_whole(text, 6)
   Target.of(degree_hours * units_per_degree_hour)
 }
 
-fn parse_datum(text: Str) -> Datum? { Datum.of(try numbers.parse_hundredths(text)) }
+fn parse_datum(text: Str) -> Datum? {
+  claim result == grammar.datum_in(text)
 
-fn parse_max_gap(text: Str) -> MaxGap? { MaxGap.of(try numbers.parse_whole(text, 4)) }
+  Datum.of(try numbers.parse_hundredths(text))
+}
+
+fn parse_max_gap(text: Str) -> MaxGap? {
+  claim result == grammar.max_gap_in(text)
+
+  MaxGap.of(try numbers.parse_whole(text, 4))
+}
