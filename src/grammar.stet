@@ -161,3 +161,11 @@ pub spec fn units_shown(text: [u8]) -> Int? {
   if not (is_whole(degree_hours, 19) and is_whole(tenth, 1)) { return none }
   12_000 * whole(degree_hours) + 1200 * whole(tenth)
 }
+
+pub spec fn exit_code_of(assessment: Assessment) -> Int {
+  match assessment.status {
+    :certified(_) => 0
+    :pending(_) => 1
+    :refused(_, _) => 3
+  }
+}

@@ -23,6 +23,7 @@ spec fn input_was(log: [u8]) -> Bool {
 
 fn read_log(file: Path?) -> Readings {
   claim never uses files except [files.read]
+  claim never uses Stdin except [io.reader_or_stdin, io.Reader.fill]
   claim before io.reader_or_stdin(path) { identical(path, file) }
   claim io.reader_or_stdin.calls.size == 1
 
@@ -83,7 +84,36 @@ fn report(assessment: Assessment) -> Text {
   "status {status}\nmaturity {maturity_text(assessment.maturity)}\n{detail}\n"
 }
 
+// This is the assessment of the readings and the settings that the command line led to.
+spec fn is_verdict(assessment: Assessment) -> Bool {
+  any options.parse(arguments) returned given {
+    (any Env.args() returned real { identical(arguments, real) })
+      and any read_log(file) returned readings {
+        identical(file, given.file)
+          and assessment == maturity.assess(given.target, given.datum, given.max_gap, readings)
+      }
+  }
+}
+
 fn run() -> Assessment {
+  // It prints the verdict on the log, and nothing else.
+  claim read_log.calls.size <= 1
+  claim if succeeds { is_verdict(result) }
+  claim if succeeds {
+    io.printed() is some(output) and grammar.is_report_of(result, output)
+  }
+
+  // It fails only for one of these causes, and prints nothing for either of the first two.
+  claim if fails failure {
+    if options.parse failed failure or read_log failed failure {
+      io.printed() == []
+    } else {
+      failure is :unwritable and io.write_stdout failed _
+    }
+  }
+
+  claim if succeeds { io.write_stdout never failed }
+
   given = options.parse(Env.args())
   readings = read_log(given.file)
   assessment = maturity.assess(given.target, given.datum, given.max_gap, readings)
@@ -91,7 +121,17 @@ fn run() -> Assessment {
   assessment
 }
 
-fn main() -> u8 {
+// The list of ports is the spec's Reach: no clock, network, randomness or environment variables.
+fn main() -> u8 uses Env.args, files.read, Stdin, Stdout.write_unbuffered, Stderr {
+  // Nothing is read or printed but what the claims above cover.
+  claim run.calls.size == 1
+  claim never uses Stdout except [run]
+  claim never uses files except [read_log]
+  claim never uses Stdin except [read_log]
+
+  claim if run failed _ { result == 2 }
+  claim every run() returned assessment { result == grammar.exit_code_of(assessment) }
+
   assessment = run() catch fault {
     io.print_error("error: {fault.message()}")
     return 2
