@@ -66,7 +66,6 @@ fn maturity_text(units: Size) -> Text {
 
   tenths = units / units_per_tenth
   proof number_reads_back(tenths / 10, 0)
-  proof number_reads_back(tenths % 10, 0)
   "{tenths / 10}.{tenths % 10}"
 }
 
@@ -84,7 +83,7 @@ fn report(assessment: Assessment) -> Text {
   "status {status}\nmaturity {maturity_text(assessment.maturity)}\n{detail}\n"
 }
 
-// This is the assessment of the readings and the settings that the command line led to.
+// `assessment` is what `assess` gives for the command line's settings, and the log that it names.
 spec fn is_verdict(assessment: Assessment) -> Bool {
   any options.parse(arguments) returned given {
     (any Env.args() returned real { identical(arguments, real) })

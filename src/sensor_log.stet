@@ -44,9 +44,7 @@ pub fn Parser.new() -> Parser {
 pub fn Parser.feed(edit self, bytes: [u8]) {
   claim @fed == old @fed + bytes
 
-  for at, byte in bytes {
-    invariant @fed == old @fed + bytes[..at]
-
+  for byte in bytes {
     if byte == '\n' { @end_line() } else { @extend_line(byte) }
   }
 }
@@ -56,7 +54,6 @@ pub fn Parser.finish(take self) -> Readings {
   claim if succeeds { grammar.reads_as(old @fed, result) }
   claim if fails failure { grammar.fails_as(old @fed, failure) }
 
-  proof next_byte(@fed, '\n')
   @end_line()
   if @first_fault is some(fault) { fail fault }
   if @readings.is_empty() { fail Failure.empty }
@@ -78,6 +75,7 @@ fn Parser.extend_line(edit self, byte: u8) {
 inline fn Parser.end_line(edit self) {
   claim @fed == old @fed + ['\n']
 
+  // The open line joins the ended ones, and the part that was kept can stand for it.
   proof next_byte(@fed, '\n')
   proof kept_part_is_enough(open_line(@fed))
   @fed = proof_only(@fed + ['\n'])
@@ -139,6 +137,7 @@ spec fn open_line(log: [u8]) -> [u8] {
 
 spec fn kept_part(line: [u8]) -> [u8] { line[..min(line.size, max_kept_bytes)] }
 
+// An LF ends the open line, and any other byte extends it.
 proof fn next_byte(log: [u8], byte: u8) {
   decreases log.size
   claim if byte == '\n' {
@@ -152,14 +151,7 @@ proof fn next_byte(log: [u8], byte: u8) {
 
   if log.cut('\n') is (first, some(rest)) {
     next_byte(rest, byte)
-    prove log + [byte] == first + ['\n'] + (rest + [byte])
     parts_join(first, '\n', rest + [byte])
-    parts_join(first, '\n', rest)
-  } else if byte == '\n' {
-    parts_join(log, '\n', [])
-  } else {
-    parts_one(log, '\n')
-    parts_one(log + [byte], '\n')
   }
 }
 
