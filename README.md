@@ -13,19 +13,42 @@ Reads a log of concrete temperatures, sums its Nurse-Saul maturity (ASTM C1074),
 It exits with 0 for certified, 1 for pending, 2 for a failure and 3 for refused.
 
 ## What's proved
-These hold for `assess` in src/maturity.stet, for every list of readings within the spec's limits. src/terms.stet defines the terms that its claims use.
+The claims are stated in the terms of src/terms.stet and src/grammar.stet, which are written from the spec and call none of the code.
 
+**The assessment** (`assess` in src/maturity.stet), for every list of readings within the spec's limits:
 - It certifies exactly when the target is reached before any gap that's too long (P1).
 - The strike minute is the first at which maturity, summed minute by minute, reaches the target (P2). It's never later than the last reading, and no gap that's too long starts before it.
 - It refuses exactly when the first such gap starts short of the target, and it names that gap (P3).
 - A pending estimate is the first later minute at which the last temperature, if it held, would reach the target. There's none exactly when that temperature is no warmer than the datum (P4).
 - The maturity that it gives is that at the strike minute, the start of the gap or the last reading.
 
-The readings that the log's parser collects are proved to have rising minutes.
+**The log** (`read_log` in src/main.stet, and src/sensor_log.stet), for any bytes, however they arrive:
+- It's `unreadable` exactly when the input can't be opened or a read of it fails, whatever was read before.
+- Otherwise a valid log is accepted, and `assess` gets exactly its readings, with none lost, added, changed or moved.
+- Any other log fails with its first fault and that line's number, or as `empty` if it has no fault and no readings.
+
+**The settings** (src/options.stet):
+- If the command line is accepted, the target, the datum and G are each the value of an argument that follows the option's name, and have the spec's form and range.
+
+**The output** (src/main.stet):
+- A run that doesn't fail prints exactly the spec's three lines for that assessment, and exits with its status's code.
+- The printed maturity is never more than the assessed one, and is less than 0.1 °C·h below it.
+- A run fails only for its arguments, its log or output that can't be written, and then exits with 2. For the first two, standard output gets nothing.
+
+### Where the proofs stop
+- They cover runs that end. Memory and time are only tested or measured.
+- They take Stet's `io` library at its word for which bytes the input holds, where it ends and whether a read failed, and suppose that nobody rewrites a file while it's read.
+- They say nothing of which command lines are accepted, which argument is FILE, or what's written to standard error.
 
 ## What's only tested
-- Reading the arguments and the log, which failure is reported, the printed text and the exit codes. The whole output is also compared with a minute-by-minute model on generated logs.
+- Which command lines are accepted, which of their faults is reported, and which argument is FILE.
+- The words on standard error.
+- That a broken stream, a bad block or a file that's cut short shows up as a failed read (src/main.tests, and test/broken_input.sh on a real terminal).
 - Later readings don't change a certificate (P5), and comments, empty lines and CRLF don't change the output (P6).
 - A log with a reading for each of the million minutes, and lines of 100 MB (test/largest.sh).
 
-At run time, the limits in package.stet keep it from opening any file that its arguments don't name, and from writing any.
+Whole runs are also compared with a slow model (src/model.tests), on generated settings and logs from the whole of the spec's limits, and on logs and command lines with faults.
+
+## What's checked in other ways
+- The compiler checks that the program uses only its arguments, the reading of files and the standard streams.
+- At run time, the limits in package.stet keep it from opening any file that its arguments don't name, and from writing any.
