@@ -178,6 +178,72 @@ test "a file that fails or is cut short while it's read is unreadable"
   }
 }
 
+// A disk on which another program overwrites `file` in place, as `cp` does, once this many
+// reads of its bytes, its size or its time have been made.
+type BusyDisk { file: io.File, reads_left: Int, new_log: List<u8> }
+
+fn BusyDisk.let_writer_in(edit self) {
+  if @reads_left == 0 {
+    {
+      @file.resize(0)
+      @file.write_at(0, @new_log)
+    } catch e {
+      panic("{e}")
+    }
+  }
+
+  @reads_left -= 1
+}
+
+BusyDisk is Disk {
+  fn read_at_yielding(
+    edit self,
+    file: OpenFile,
+    at: Int,
+    edit into: [u8],
+  ) -> Disk.read_at_yielding {
+    @let_writer_in()
+    Disk.read_at_yielding(file, at, edit into)
+  }
+
+  fn size(edit self, file: OpenFile) -> Disk.size {
+    @let_writer_in()
+    Disk.size(file)
+  }
+
+  fn stat_file(edit self, file: OpenFile) -> Disk.stat_file {
+    @let_writer_in()
+    Disk.stat_file(file)
+  }
+
+  forward open, open_like, open_to_change, open_above, save_target, draft, draft_in_turn, draft_like
+  forward create_to_replace, publish, copy_range, read_at, write_at, sync, sync_yielding
+  forward resize, reserve, truncate_and_reopen, lock, is_locked, sync_parent
+  forward unlink, keep_open, free_space, close, real_path
+}
+
+// The outcomes of runs on FILE, with the overwrite before each of their reads in turn.
+fn outcomes_if_overwritten(arguments: Str, old_log: [u8], new_log: [u8]) -> List<CommandResult> {
+  var outcomes = List<CommandResult>()
+  loop {
+    io.save("log", old_log)
+    var disk = BusyDisk { file: io.open_to_write("log"), reads_left: outcomes.size, new_log }
+    outcome = with Disk = edit disk { run_main("{arguments} log") }
+    if disk.reads_left >= 0 { return outcomes }  // The run ended before the writer's turn.
+    outcomes.push(outcome)
+  }
+}
+
+test "two logs that fall short don't add up to a certificate when one overwrites the other"
+    with Fs, Disk, FileInfo, FileControl = FakeDisk.new(), Stdin = FakeStdin.new("") {
+  comment = "#".repeat(5000)
+  outcomes = outcomes_if_overwritten(usual, "0,40\n{comment}\n60,10\n", "0,10\n{comment}\n60,40\n")
+  expect outcomes.size > 2
+
+  allowed = [pending("25.0", "90"), pending("25.0", "68"), failed("unreadable")]
+  expect outcomes.filter(outcome => not allowed.has(outcome)) == []
+}
+
 // Generated logs. Most steps and temperatures are near G and the datum, and the target is small, so
 // that every status and the ties between them come up.
 type Pause = Int where 1 <= it <= 40
