@@ -222,13 +222,47 @@ BusyDisk is Disk {
   forward unlink, keep_open, free_space, close, real_path
 }
 
-// The outcomes of runs on FILE, with the overwrite before each of their reads in turn.
-fn outcomes_if_overwritten(arguments: Str, old_log: [u8], new_log: [u8]) -> List<CommandResult> {
+// Standard input after `< log`. It can only be read as a file.
+type RedirectedStdin {}
+
+RedirectedStdin is Stdin {
+  fn read(self, _max_bytes: Int) -> Stdin.read { panic("read as a stream") }
+  fn read_into(self, edit _into: [u8]) -> Stdin.read_into { panic("read as a stream") }
+
+  fn open_file(self) -> Stdin.open_file {
+    :ok(io.open("log").into_handle() catch e { panic("{e}") })
+  }
+
+  fn stat_file(self) -> Stdin.stat_file {
+    :ok(io.open("log").stat() catch e { panic("{e}") })
+  }
+}
+
+// The log is FILE, or standard input is redirected from it.
+type Route = named | redirected
+
+// The outcomes of runs with the overwrite before each of their reads in turn.
+fn outcomes_if_overwritten(
+  arguments: Str,
+  route: Route,
+  old_log: [u8],
+  new_log: [u8],
+) -> List<CommandResult> {
   var outcomes = List<CommandResult>()
   loop {
     io.save("log", old_log)
+    if route is :redirected {
+      Stdin.open_file.answer_next(:ok(io.open("log").into_handle()))
+    }
+
     var disk = BusyDisk { file: io.open_to_write("log"), reads_left: outcomes.size, new_log }
-    outcome = with Disk = edit disk { run_main("{arguments} log") }
+    outcome = with Disk = edit disk {
+      match route {
+        :named => run_main("{arguments} log")
+        :redirected => with Stdin = (RedirectedStdin {}) { run_main(arguments) }
+      }
+    }
+
     if disk.reads_left >= 0 { return outcomes }  // The run ended before the writer's turn.
     outcomes.push(outcome)
   }
@@ -237,11 +271,55 @@ fn outcomes_if_overwritten(arguments: Str, old_log: [u8], new_log: [u8]) -> List
 test "two logs that fall short don't add up to a certificate when one overwrites the other"
     with Fs, Disk, FileInfo, FileControl = FakeDisk.new(), Stdin = FakeStdin.new("") {
   comment = "#".repeat(5000)
-  outcomes = outcomes_if_overwritten(usual, "0,40\n{comment}\n60,10\n", "0,10\n{comment}\n60,40\n")
+  outcomes =
+    outcomes_if_overwritten(usual, :named, "0,40\n{comment}\n60,10\n", "0,10\n{comment}\n60,40\n")
   expect outcomes.size > 2
 
   allowed = [pending("25.0", "90"), pending("25.0", "68"), failed("unreadable")]
   expect outcomes.filter(outcome => not allowed.has(outcome)) == []
+}
+
+// The sample's log, with a comment somewhere in it that brings it to `size` bytes.
+fn padded_log(edit rng: random.Rng, sample: samples.Sample, size: Int) -> List<u8> {
+  var lines = copy sample.lines
+  lines.insert(rng.below(lines.size + 1), "#".repeat(size - lines.sum(line => line.size + 1) - 1))
+  concat([lines.join("\n"), "\n"])
+}
+
+test "a file that's overwritten gets the outcome of one whole version, or is unreadable" (seed: u64)
+    with Fs, Disk, FileInfo, FileControl = FakeDisk.new(), Stdin = FakeStdin.new("") {
+  var rng = random.new(seed)
+  sample = samples.valid(edit rng)
+  size = rng.between(2000, 15_000)
+  old_log = padded_log(edit rng, sample, size)
+  for new_size in [size - rng.between(1, 500), size, size + rng.between(1, 500)] {
+    new_log = padded_log(edit rng, samples.valid(edit rng), new_size)
+    allowed = [
+      sample.settings.outcome(old_log),
+      sample.settings.outcome(new_log),
+      failed("unreadable"),
+    ]
+    for route in Route.all {
+      outcomes = outcomes_if_overwritten(sample.arguments, route, old_log, new_log)
+      expect not outcomes.is_empty()
+      expect outcomes.filter(outcome => not allowed.has(outcome)) == []
+    }
+  }
+}
+
+test "a file that its logger adds to gets the outcome from before or after that" (seed: u64)
+    with Fs, Disk, FileInfo, FileControl = FakeDisk.new(), Stdin = FakeStdin.new("") {
+  var rng = random.new(seed)
+  sample = samples.valid(edit rng)
+  new_log = padded_log(edit rng, sample, rng.between(2000, 15_000))
+  last_end = new_log[..rng.below(new_log.size)].find_last('\n') else -1
+  old_log = new_log[..last_end + 1]
+  allowed = [sample.settings.outcome(old_log), sample.settings.outcome(new_log)]
+  for route in Route.all {
+    outcomes = outcomes_if_overwritten(sample.arguments, route, old_log, new_log)
+    expect not outcomes.is_empty()
+    expect outcomes.filter(outcome => not allowed.has(outcome)) == []
+  }
 }
 
 // Generated logs. Most steps and temperatures are near G and the datum, and the target is small, so
