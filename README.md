@@ -23,8 +23,8 @@ The claims are stated in the terms of src/terms.stet and src/grammar.stet, which
 - The maturity that it gives is that at the strike minute, the start of the gap or the last reading.
 
 **The log** (`read_log` in src/main.stet, and src/sensor_log.stet), for any bytes, however they arrive:
-- It's `unreadable` exactly when the input can't be opened or a read of it fails, whatever was read before.
-- Otherwise a valid log is accepted, and `assess` gets exactly its readings, with none lost, added, changed or moved.
+- It's `unreadable` if the input can't be opened or a read of it fails, whatever was read before. The only other cause is a file that changes while it's read.
+- If it isn't `unreadable`, a valid log is accepted, and `assess` gets exactly its readings, with none lost, added, changed or moved.
 - Any other log fails with its first fault and that line's number, or as `empty` if it has no fault and no readings.
 
 **The settings** (src/options.stet):
@@ -37,13 +37,14 @@ The claims are stated in the terms of src/terms.stet and src/grammar.stet, which
 
 ### Where the proofs stop
 - They cover runs that end. Memory and time are only tested or measured.
-- They take Stet's `io` library at its word for which bytes the input holds, where it ends and whether a read failed, and suppose that nobody rewrites a file while it's read.
+- They take Stet's `io` library at its word for which bytes the input holds, where it ends and whether a read failed, and suppose that nobody rewrites a file during the pass over it that's used. Noticing such a change is only tested.
 - They say nothing of which command lines are accepted, which argument is FILE, or what's written to standard error.
 
 ## What's only tested
 - Which command lines are accepted, which of their faults is reported, and which argument is FILE.
 - The words on standard error.
 - That a broken stream, a bad block or a file that's cut short shows up as a failed read (src/main.tests, and test/broken_input.sh on a real terminal).
+- That a file that's overwritten while it's read gets the outcome of one whole version or is `unreadable`, and that a logger's added lines don't make a run fail. NOTES.md says which changes can't be seen.
 - Later readings don't change a certificate (P5), and comments, empty lines and CRLF don't change the output (P6).
 - A log with a reading for each of the million minutes, and lines of 100 MB (test/largest.sh).
 

@@ -9,49 +9,94 @@ import ./failure { Failure }
 import ./grammar
 import ./maturity { Assessment, Readings, units_per_degree_hour }
 import ./options
-import ./sensor_log
+import ./sensor_log { Parser }
 
 const units_per_tenth = units_per_degree_hour / 10
 
-// The input couldn't be opened, or one of its reads failed.
-spec fn has_input_failed() -> Bool { io.reader_or_stdin failed _ or io.Reader.fill failed _ }
+// A logger adds at most a line a minute, so one of this many passes will find its file at rest.
+const max_passes = 3
 
-// Every read of the input has agreed with `log`, and so has the place where it ended.
-spec fn input_was(log: [u8]) -> Bool {
-  any io.reader_or_stdin(_) returned input { io.holds(input.name, log) }
+// The input couldn't be opened or examined, or one of its reads failed.
+spec fn has_input_failed() -> Bool {
+  io.open failed _ or io.open_stdin failed _ or io.File.stat failed _ or io.Reader.fill failed _
 }
 
-fn read_log(file: Path?) -> Readings {
+// Two looks at a regular file found it different.
+spec fn has_file_changed() -> Bool {
+  any io.File.stat(_) returned one {
+    one.kind is :file and any io.File.stat(_) returned other { one != other }
+  }
+}
+
+// One pass over the input, from its start to its end.
+fn parse_pass(take input: io.Reader) -> Parser {
+  proved require input.position() == 0 and input.end == system.no_limit
   claim never uses files except [files.read]
-  claim never uses Stdin except [io.reader_or_stdin, io.Reader.fill]
-  claim before io.reader_or_stdin(path) { identical(path, file) }
-  claim io.reader_or_stdin.calls.size == 1
-
-  // Input that breaks off is unreadable, whatever came before.
-  claim (fails Failure.unreadable) == has_input_failed()
-
-  // Otherwise the answer is the spec's, for all of the input.
+  claim never uses Stdin except [io.Reader.fill]
+  claim fails == io.Reader.fill failed _
   claim every log: List<u8> {
-    if input_was(log) and not has_input_failed() {
-      (if succeeds { grammar.reads_as(log, result) })
-        and if fails failure { grammar.fails_as(log, failure) }
-    }
+    if succeeds and io.holds((old input).name, log) { result.fed == log }
   }
 
-  var parser = sensor_log.Parser.new()
-  {
-    var input = io.reader_or_stdin(file)
-    while input.fill(1) > 0 {
-      invariant input.end == system.no_limit
-      invariant every log: List<u8> {
-        if io.holds(input.name, log) {
-          input.position() <= log.size and parser.fed == log[..input.position()]
-        }
+  var parser = Parser.new()
+  while input.fill(1) > 0 {
+    invariant input.name == (old input).name and input.end == system.no_limit
+    invariant every log: List<u8> {
+      if io.holds(input.name, log) {
+        input.position() <= log.size and parser.fed == log[..input.position()]
       }
-
-      parser.feed(input.buffered())
-      input.skip(input.buffered().size)
     }
+
+    parser.feed(input.buffered())
+    input.skip(input.buffered().size)
+  }
+
+  parser
+}
+
+// A pass during which the file changed may have joined two logs, so it's never used. A file that
+// has grown is read again, since its logger may just have added a line.
+fn parse_file(file: io.File) -> Parser {
+  claim parse_pass.calls.size <= 1 or has_file_changed()
+  claim if succeeds { last parse_pass(_) returned pass and pass.fed == result.fed }
+  claim if has_input_failed() { fails }
+  claim if fails { has_input_failed() or has_file_changed() }
+
+  for _ in 0..max_passes {
+    at_start = file.stat()
+    parser = parse_pass(file.reader())
+    if at_start.kind is not :file { return parser }  // A pipe or a device can't be read again.
+
+    at_end = file.stat()
+    if at_end == at_start { return parser }
+    if at_end.size <= at_start.size { break }
+  }
+
+  fail file.error(:changed)
+}
+
+fn read_log(path: Path?) -> Readings {
+  // It reads FILE, or else standard input, and only reads it again if it has changed.
+  claim never uses files except [io.open, io.File.stat, io.File.reader, parse_pass]
+  claim never uses Stdin except [io.open_stdin, io.stdin, parse_pass]
+  claim before io.open(named) { identical(some(named), path) }
+  claim if path is not none { io.open_stdin never called and io.stdin never called }
+  claim parse_pass.calls.size <= 1 or has_file_changed()
+
+  // Input that breaks off is unreadable, whatever came before. Otherwise only a changing file is.
+  claim if has_input_failed() { fails Failure.unreadable }
+  claim if fails Failure.unreadable { has_input_failed() or has_file_changed() }
+
+  // Any other answer is the spec's, for all that the last pass read.
+  claim if not fails Failure.unreadable {
+    last parse_pass(_) returned pass
+      and (if succeeds { grammar.reads_as(pass.fed, result) })
+      and if fails failure { grammar.fails_as(pass.fed, failure) }
+  }
+
+  parser = {
+    opened = if path is some(named) { some(io.open(named)) } else { io.open_stdin() }
+    if opened is some(file) { parse_file(file) } else { parse_pass(io.stdin()) }
   } catch _ {
     fail Failure.unreadable
   }

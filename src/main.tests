@@ -96,8 +96,8 @@ BrokenStdin is Stdin {
 }
 
 // A disk on which a read past the first `good_bytes` of the file `log` fails, or finds that another
-// program has just cut the file short.
-type Damage = bad_block | cut_short
+// program has just cut the file short, or has added to it yet again.
+type Damage = bad_block | cut_short | keeps_growing
 type DamagedDisk { good_bytes: Size, damage: Damage }
 
 DamagedDisk is Disk {
@@ -106,6 +106,7 @@ DamagedDisk is Disk {
       match @damage {
         :bad_block => return :failed(:other)
         :cut_short => io.open_to_write("log").resize(@good_bytes) catch e { panic("{e}") }
+        :keeps_growing => io.open_to_write("log").add("#") catch e { panic("{e}") }
       }
     }
 
@@ -164,7 +165,7 @@ test "standard input that fails after any number of bytes is unreadable"
   }
 }
 
-test "a file that fails or is cut short while it's read is unreadable"
+test "a file that fails, is cut short or keeps growing while it's read is unreadable"
     with Fs, Disk, FileInfo, FileControl = FakeDisk.new(), Stdin = FakeStdin.new("") {
   // The comment makes the file take several reads, of which the first decides the outcome.
   (start, outcome) = each_outcome()
