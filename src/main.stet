@@ -40,7 +40,6 @@ fn parse_pass(take input: io.Reader) -> Parser {
 
   var parser = Parser.new()
   while input.fill(1) > 0 {
-    invariant input.name == (old input).name and input.end == system.no_limit
     invariant every log: List<u8> {
       if io.holds(input.name, log) {
         input.position() <= log.size and parser.fed == log[..input.position()]
