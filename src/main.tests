@@ -280,6 +280,13 @@ test "two logs that fall short don't add up to a certificate when one overwrites
   expect outcomes.filter(outcome => not allowed.has(outcome)) == []
 }
 
+test "a file that has shrunk isn't read again, since it may be half written"
+    with Fs, Disk, FileInfo, FileControl = FakeDisk.new(), Stdin = FakeStdin.new("") {
+  // The last of these runs has read every byte before the cut. What's left would be certified.
+  outcomes = outcomes_if_overwritten(usual, each(Route.all), "0,65\n60,-15\n", "0,65\n60,-1")
+  expect outcomes.last() == failed("unreadable")
+}
+
 // The sample's log, with a comment somewhere in it that brings it to `size` bytes.
 fn padded_log(edit rng: random.Rng, sample: samples.Sample, size: Int) -> List<u8> {
   var lines = copy sample.lines
