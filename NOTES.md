@@ -1,10 +1,12 @@
 # Notes
 
 ## Open questions about the spec
+- **A log that ends in the middle of a number can earn a false certificate.** With `--target 15 --datum -10 --max-gap 60`, the lines `0,20` and `60,-15` are pending at 12.5 °C·h. If a logger or a copy is caught one digit short, or a pipe's writer dies there, `60,-1` is certified at minute 47. The program follows the spec, which makes the last LF optional. Should it be required?
 - **A repeated option that is also the last argument,** as in `--target 5 --target`, fits both `bad-option` and `missing-option`. It's `bad-option`, since reading from left to right meets the repeat before it misses the value.
 - **Output that can't be written** has no failure word in the spec. A caller mustn't take a lost certificate for a delivered one, so the program prints `error: unwritable` and exits with 2.
-- **A log that ends in the middle of a number** is valid, since the last LF is optional. So if a logger is caught writing `60,-15`, or a pipe's writer dies there, `60,-1` is taken as a reading, which is warmer than the real one. The program follows the spec. Should the last LF be required?
 - **Some changes to a file can't be seen** while it's read: one that keeps its size and modification time, as two writes within 2 s on a FAT card can, a write that stalls for a whole pass, and any change behind standard input that's a pipe, is partly read already or is open for writing too. Parts of two logs may then be assessed as one. Can whatever replaces a log write a new file and rename it, which is always safe?
+- **A sensor that has died isn't reported until it reads again** (R2, R8). With `--target 30 --datum 0 --max-gap 60`, the lines `0,20`, `60,20` and `5000,` give `estimate 90`, though the log shows that minute to be long past and no later reading can be certified. Should missed readings that run on for more than G be refused?
+- **Leading zeros count as digits,** so `--target 0000030` is `bad-option` and the temperature `0020` is `malformed`. The spec both limits the digits and allows leading zeros "everywhere". Is that what's meant?
 
 ## Rules that must always hold
 1. Formwork is never certified before the concrete has reached the target, and it is certified once an unbroken log shows that it has (P1).

@@ -38,6 +38,7 @@ The claims are stated in the terms of src/terms.stet and src/grammar.stet, which
 ### Where the proofs stop
 - They cover runs that end. Memory and time are only tested or measured.
 - They take Stet's `io` library at its word for which bytes the input holds, where it ends and whether a read failed, and suppose that nobody rewrites a file during the pass over it that's used. Noticing such a change is only tested.
+- They can't tell a whole log from one that was already cut short when it was read. NOTES.md has a case that's wrongly certified.
 - They say nothing of which command lines are accepted, which argument is FILE, or what's written to standard error.
 
 ## What's only tested
