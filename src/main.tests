@@ -65,6 +65,14 @@ test "a faulty line after the strike minute or a gap still fails the run" with s
   })
 }
 
+test "a log that's cut in the middle of a number isn't certified" with scenarios {
+  with_tool(() => {
+    arguments = "--target 15 --datum -10 --max-gap 60"
+    expect run_command(arguments, "0,20\n60,-15\n") == pending("12.5", "none")
+    expect run_command(arguments, "0,20\n60,-1") == failed("unfinished 2")
+  })
+}
+
 test "the arguments are checked before the file, and a file replaces standard input"
     with scenarios {
   with_tool(() => {
