@@ -462,6 +462,18 @@ test "those samples reach every status at the far ends of the limits" {
   }
 }
 
+test "wherever a log is cut, what's left gets the whole log's certificate or none" (seed: u64)
+    with Fs, Disk, FileInfo, FileControl = FakeDisk.new() {
+  var rng = random.new(seed)
+  sample = samples.valid(edit rng)
+  log = sample.untidy_log(edit rng)
+  whole = sample.settings.verdict(sample.entries)
+  for size in 0..=log.size {
+    outcome = with Stdin = FakeStdin.new(log[..size]) { run_main(sample.arguments) }
+    if outcome.exit_code == 0 or size == log.size { expect outcome == whole }
+  }
+}
+
 test "a log with faults fails as the model does, and on the same line" (seed: u64) with scenarios {
   var rng = random.new(seed)
   with_tool(

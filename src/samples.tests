@@ -107,8 +107,8 @@ fn disturb(edit rng: Rng, edit lines: List<List<u8>>, at: Int) {
   }
 }
 
-// The sample's log with comments, empty lines, mixed line ends, and up to three changes.
-pub fn Sample.disturbed_log(self, edit rng: Rng) -> List<u8> {
+// The sample's lines among comments and empty lines. The last is empty, and follows the last LF.
+fn Sample.lines_with_fillers(self, edit rng: Rng) -> List<List<u8>> {
   var lines = List<List<u8>>()
   for line in @lines + [""] {
     if rng.chance(0.1) { lines.push([]) }
@@ -119,11 +119,27 @@ pub fn Sample.disturbed_log(self, edit rng: Rng) -> List<u8> {
     lines.push(copy line.bytes)
   }
 
-  for _ in 0..rng.below(4) { disturb(edit rng, edit lines, rng.below(lines.size)) }
+  lines
+}
+
+fn mix_line_ends(edit rng: Rng, edit lines: List<List<u8>>) {
   for edit line in lines {
     if rng.chance(0.3) { line.push('\r') }
   }
+}
 
+// The sample's log with comments, empty lines and mixed line ends. It has no faulty line.
+pub fn Sample.untidy_log(self, edit rng: Rng) -> List<u8> {
+  var lines = @lines_with_fillers(edit rng)
+  mix_line_ends(edit rng, edit lines)
+  lines.join(['\n'])
+}
+
+// An untidy log with up to three changes, and perhaps without its last LF.
+pub fn Sample.disturbed_log(self, edit rng: Rng) -> List<u8> {
+  var lines = @lines_with_fillers(edit rng)
+  for _ in 0..rng.below(4) { disturb(edit rng, edit lines, rng.below(lines.size)) }
+  mix_line_ends(edit rng, edit lines)
   if rng.chance(0.5) { _ = lines.pop() }
   lines.join(['\n'])
 }
