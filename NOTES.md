@@ -1,7 +1,6 @@
 # Notes
 
 ## Open questions about the spec
-- **A log that ends in the middle of a number can earn a false certificate.** With `--target 15 --datum -10 --max-gap 60`, the lines `0,20` and `60,-15` are pending at 12.5 °C·h. If a logger or a copy is caught one digit short, or a pipe's writer dies there, `60,-1` is certified at minute 47. The program follows the spec, which makes the last LF optional. Should it be required?
 - **A repeated option that is also the last argument,** as in `--target 5 --target`, fits both `bad-option` and `missing-option`. It's `bad-option`, since reading from left to right meets the repeat before it misses the value.
 - **Output that can't be written** has no failure word in the spec. A caller mustn't take a lost certificate for a delivered one, so the program prints `error: unwritable` and exits with 2.
 - **Some changes to a file can't be seen** while it's read: one that keeps its size and modification time, as two writes within 2 s on a FAT card can, a write that stalls for a whole pass, and any change behind standard input that's a pipe, is partly read already or is open for writing too. Parts of two logs may then be assessed as one. Can whatever replaces a log write a new file and rename it, which is always safe?
@@ -14,15 +13,17 @@
 3. Nothing is certified across a sensor gap that's longer than allowed. The refusal names the first such gap (P3).
 4. An estimate is the first minute at which the target would be reached if the last temperature held. There's none if the concrete is no warmer than the datum (P4).
 5. Later readings never change a certificate (P5).
-6. Comments, empty lines and CRLF line ends never change the answer (P6).
+6. Comments, empty lines and CRLF line ends never change a valid log's answer (P6).
 7. A log with a faulty line gets no verdict, even if the fault comes after the strike minute (R7).
 8. Input that stops being readable is `unreadable`. The part that was read gets no verdict, and none of its lines' faults is reported.
 9. The readings that are assessed are exactly the log's, with none lost or added, and never come from two versions of a file.
 10. The printed maturity is never more than the real one (R1).
+11. Wherever a valid log is cut short, what's left gets either the whole log's certificate or no certificate (P7).
 
 ## Other rules that a user would notice
 - Any argument that doesn't start with `--`, and isn't an option's value, is FILE. So `-` and `-x` name files, while `--`, `--help` and `--target=5` are `bad-option`.
 - Standard input that can't be read is `unreadable`, as FILE would be.
 - The input is read to its end even after a faulty line, because `unreadable` comes before a line's fault.
 - A file whose size or modification time changes while it's read is `unreadable`, unless it has grown. Then it's read again from the start, and is `unreadable` if it changes during all of three passes. That goes for FILE and for a plain `< file`. Any other standard input is read once, as a stream.
+- A logger that's caught halfway through writing a reading makes the run fail as `unfinished`. It isn't waited for.
 - A byte-order mark isn't skipped, so it makes the first line `malformed`.

@@ -12,6 +12,11 @@ Reads a log of concrete temperatures, sums its Nurse-Saul maturity (ASTM C1074),
 
 It exits with 0 for certified, 1 for pending, 2 for a failure and 3 for refused.
 
+### If it says `unfinished`
+`error: unfinished 7` means that line 7, the last, has no line break (LF) after it. Such a line may have been cut short, as `60,-1` from `60,-15`, so the log gets no verdict.
+- If you typed the log, check that its last line is complete, press Enter at the end of that line, and save it. At a terminal, press Enter before Ctrl-D.
+- If it came from a logger or is a copy, don't add the line break, which would pass off a cut number as a whole one. Run it again once the logger has finished the line, or copy the log again.
+
 ## What's proved
 The claims are stated in the terms of src/terms.stet and src/grammar.stet, which are written from the spec and call none of the code.
 
@@ -25,7 +30,7 @@ The claims are stated in the terms of src/terms.stet and src/grammar.stet, which
 **The log** (`read_log` in src/main.stet, and src/sensor_log.stet), for any bytes, however they arrive:
 - It's `unreadable` if the input can't be opened or a read of it fails, whatever was read before. The only other cause is a file that changes while it's read.
 - If it isn't `unreadable`, a valid log is accepted, and `assess` gets exactly its readings, with none lost, added, changed or moved.
-- Any other log fails with its first fault and that line's number, or as `empty` if it has no fault and no readings.
+- Any other log fails with its first fault and that line's number, or as `empty` if it has no fault and no readings. A last line with no LF, unless it's ignored, has the fault `unfinished`, and is never read as a reading.
 
 **The settings** (src/options.stet):
 - If the command line is accepted, the target, the datum and G are each the value of an argument that follows the option's name, and have the spec's form and range.
@@ -38,7 +43,6 @@ The claims are stated in the terms of src/terms.stet and src/grammar.stet, which
 ### Where the proofs stop
 - They cover runs that end. Memory and time are only tested or measured.
 - They take Stet's `io` library at its word for which bytes the input holds, where it ends and whether a read failed, and suppose that nobody rewrites a file during the pass over it that's used. Noticing such a change is only tested.
-- They can't tell a whole log from one that was already cut short when it was read. NOTES.md has a case that's wrongly certified.
 - They say nothing of which command lines are accepted, which argument is FILE, or what's written to standard error.
 
 ## What's only tested
@@ -47,6 +51,7 @@ The claims are stated in the terms of src/terms.stet and src/grammar.stet, which
 - That a broken stream, a bad block or a file that's cut short shows up as a failed read (src/main.tests, and test/broken_input.sh on a real terminal).
 - That a file that's overwritten while it's read gets the outcome of one whole version or is `unreadable`, and that a logger's added lines don't make a run fail. NOTES.md says which changes can't be seen.
 - Later readings don't change a certificate (P5), and comments, empty lines and CRLF don't change the output (P6).
+- A log that's cut short gets the whole log's certificate or none (P7).
 - A log with a reading for each of the million minutes, and lines of 100 MB (test/largest.sh).
 
 Whole runs are also compared with a slow model (src/model.tests), on generated settings and logs from the whole of the spec's limits, and on logs and command lines with faults.

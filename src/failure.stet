@@ -4,6 +4,7 @@ pub type Failure =
   | missing_option
   | bad_option
   | unreadable
+  | unfinished(line_number: Int)
   | malformed(line_number: Int)
   | range(line_number: Int)
   | order(line_number: Int)
@@ -16,6 +17,7 @@ pub fn Failure.message(self) -> Text {
     :missing_option => "missing-option"
     :bad_option => "bad-option"
     :unreadable => "unreadable"
+    :unfinished(line_number) => "unfinished {line_number}"
     :malformed(line_number) => "malformed {line_number}"
     :range(line_number) => "range {line_number}"
     :order(line_number) => "order {line_number}"

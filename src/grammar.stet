@@ -71,8 +71,19 @@ pub spec fn is_in_range(text: [u8]) -> Bool {
     and if temperature_in(text) is some(temperature) { -5000 <= temperature <= 12_000 }
 }
 
-// A log's lines. If it ends in LF the last is empty, and so is ignored.
-pub spec fn lines_of(log: [u8]) -> List<List<u8>> { log.parts('\n') }
+// The lines that an LF has ended.
+pub spec fn ended_lines(log: [u8]) -> List<List<u8>> {
+  lines = log.parts('\n')
+  lines[..lines.size - 1]
+}
+
+// The line after those, which has no LF. It's empty if the log ends in LF.
+pub spec fn open_line(log: [u8]) -> [u8] {
+  lines = log.parts('\n')
+  lines[lines.size - 1]
+}
+
+pub spec fn is_unfinished(log: [u8]) -> Bool { not is_ignored(text_of(open_line(log))) }
 
 // The minute of the last line that isn't ignored, missed readings included (R9).
 pub spec fn latest_minute(lines: [List<u8>]) -> Int? {
@@ -132,13 +143,19 @@ pub spec fn is_first_fault(lines: [List<u8>], failure: Failure) -> Bool {
 
 // The log is valid, and has these readings.
 pub spec fn reads_as(log: [u8], readings: [Reading]) -> Bool {
-  first_fault(lines_of(log)) is none and are_readings_in(lines_of(log), readings)
+  lines = ended_lines(log)
+  first_fault(lines) is none and not is_unfinished(log) and are_readings_in(lines, readings)
 }
 
-// The log has to be rejected with this failure. A line's fault comes before `empty`.
+// The log has to be rejected with this failure. An ended line's fault comes first, then
+// `unfinished`, then `empty`.
 pub spec fn fails_as(log: [u8], failure: Failure) -> Bool {
-  lines = lines_of(log)
+  lines = ended_lines(log)
   if first_fault(lines) is not none { return is_first_fault(lines, failure) }
+  if is_unfinished(log) {
+    return failure is :unfinished(reported) and reported == lines.size + 1
+  }
+
   failure is :empty and readings_in(lines).size == 0
 }
 

@@ -5,7 +5,7 @@ import shlex
 import system { FakeDisk, FakeEnv, FakeStdin, FakeStdout, FsError, OpenFile }
 import server/scenarios { CommandResult, run_command, write_file }
 import ./model { Entry, Settings, certified, failed, pending, refused }
-import ./samples
+import ./samples { log_of }
 
 fn with_tool(scene: fn()) { scenarios.run(main, autostart: false, scene) }
 
@@ -14,7 +14,6 @@ const usual = "--target 30 --datum 0 --max-gap 60"
 test "the given examples that are certified" with scenarios {
   with_tool(() => {
     expect run_command(usual, "0,20\n60,20\n120,20\n") == certified("30.0", 90)
-    expect run_command("--target 10 --datum 0 --max-gap 60", "0,21\n60,22") == certified("10.0", 28)
     expect run_command("--target 20 --datum 0 --max-gap 60", "0,20\n60,20\n121,20\n")
       == certified("20.0", 60)
 
@@ -46,6 +45,8 @@ test "the given examples that fail" with scenarios {
     expect run_command("--target 30 --datum 0", "0,20\n60,20\n") == failed("missing-option")
     expect run_command(usual, "0,20\n60,hot\n") == failed("malformed 2")
     expect run_command(usual, "# none\n10,\n") == failed("empty")
+    expect run_command("--target 10 --datum 0 --max-gap 60", "0,21\n60,22")
+      == failed("unfinished 2")
   })
 }
 
@@ -70,6 +71,17 @@ test "a log that's cut in the middle of a number isn't certified" with scenarios
     arguments = "--target 15 --datum -10 --max-gap 60"
     expect run_command(arguments, "0,20\n60,-15\n") == pending("12.5", "none")
     expect run_command(arguments, "0,20\n60,-1") == failed("unfinished 2")
+  })
+}
+
+test "a last reading needs its LF, even after the strike minute, but a comment doesn't"
+    with scenarios {
+  with_tool(() => {
+    arguments = "--target 10 --datum 0 --max-gap 60"
+    write_file("slab.txt", "# slab\r\n0,20\r\n60,20\r\n120,20\r")
+    expect run_command("{arguments} slab.txt") == failed("unfinished 4")
+    expect run_command(usual, "0,20\n60,20\n1") == failed("unfinished 3")
+    expect run_command(arguments, "0,21\n60,22\n{each("", "# end", "\r")}") == certified("10.0", 28)
   })
 }
 
@@ -153,6 +165,7 @@ fn each_outcome() -> (Str, CommandResult) {
     ("0,20\n60,20\n120,20\n", certified("30.0", 90)),
     ("0,20\n60,20\n", pending("20.0", "90")),
     ("0,20\n61,20\n", refused("0.0", 0, 61)),
+    ("0,20\n60,2", failed("unfinished 2")),
     ("0,20\nhot\n60,20\n", failed("malformed 2")),
     ("0,20\n30,121\n60,20\n", failed("range 2")),
     ("0,20\n0,20\n60,20\n", failed("order 2")),
@@ -291,7 +304,7 @@ test "two logs that fall short don't add up to a certificate when one overwrites
 test "a file that has shrunk isn't read again, since it may be half written"
     with Fs, Disk, FileInfo, FileControl = FakeDisk.new(), Stdin = FakeStdin.new("") {
   // The last of these runs has read every byte before the cut. What's left would be certified.
-  outcomes = outcomes_if_overwritten(usual, each(Route.all), "0,65\n60,-15\n", "0,65\n60,-1")
+  outcomes = outcomes_if_overwritten(usual, each(Route.all), "0,65\n60,-1\n90,5\n", "0,65\n60,-1\n")
   expect outcomes.last() == failed("unreadable")
 }
 
@@ -299,7 +312,7 @@ test "a file that has shrunk isn't read again, since it may be half written"
 fn padded_log(edit rng: random.Rng, sample: samples.Sample, size: Int) -> List<u8> {
   var lines = copy sample.lines
   lines.insert(rng.below(lines.size + 1), "#".repeat(size - lines.sum(line => line.size + 1) - 1))
-  concat([lines.join("\n"), "\n"])
+  log_of(lines).into_bytes()
 }
 
 test "a file that's overwritten gets the outcome of one whole version, or is unreadable" (seed: u64)
@@ -379,9 +392,7 @@ fn Job.model(self) -> CommandResult {
 }
 
 test "the whole output matches a minute-by-minute model" (job: Job) with scenarios {
-  with_tool(() => {
-    expect job.run_on(written(job.lines).join("\n")) == job.model()
-  })
+  with_tool(() => { expect job.run_on(log_of(written(job.lines))) == job.model() })
 }
 
 test "later readings don't change a certificate (P5)" (job: Job, later: List<Line>) with scenarios {
@@ -389,9 +400,9 @@ test "later readings don't change a certificate (P5)" (job: Job, later: List<Lin
   hot = Line { pause: 20, temperature: 12_000 }
   lines = job.lines + [hot, hot, hot]
   with_tool(() => {
-    first = job.run_on(written(lines).join("\n"))
+    first = job.run_on(log_of(written(lines)))
     expect first.exit_code is 0 | 3
-    expect job.run_on(written(lines + later).join("\n")) == first
+    expect job.run_on(log_of(written(lines + later))) == first
   })
 }
 
@@ -423,7 +434,7 @@ test "comments, empty lines and CRLF don't change the output (P6)" (
   layouts = [first] + others
   var padded = List<u8>()
   for i, line in lines + [""] { padded.append(layouts[i % layouts.size].around(line)) }
-  with_tool(() => { expect job.run_on(padded) == job.run_on(lines.join("\n")) })
+  with_tool(() => { expect job.run_on(padded) == job.run_on(log_of(lines)) })
 }
 
 // Logs from the whole of the spec's Limits, first valid and then with faults.
@@ -434,7 +445,7 @@ test "the output matches the model for any settings, minutes and temperatures" (
   with_tool(
     () => for _ in 0..10 {
       sample = samples.valid(edit rng)
-      expect run_command(sample.arguments, sample.lines.join("\n"))
+      expect run_command(sample.arguments, log_of(sample.lines))
         == sample.settings.verdict(sample.entries)
     }
   )
@@ -495,7 +506,7 @@ test "those logs reach every outcome, and each fault on early and late lines" {
 
   for status in ["certified", "pending", "refused"] { expect reached.has("status {status}") }
   expect reached.has("error: empty")
-  for word in ["malformed", "range", "order"] {
+  for word in ["unfinished", "malformed", "range", "order"] {
     for line_number in [2, 10, 30] { expect reached.has("error: {word} {line_number}") }
   }
 }
@@ -506,7 +517,7 @@ test "a command line with faults fails as the model does" (seed: u64) with scena
     () => for _ in 0..20 {
       sample = samples.valid(edit rng)
       arguments = sample.disturbed_arguments(edit rng)
-      files = Map.of_pairs<Text, Text>([("log", sample.lines.join("\n")), ("-", "hot")])
+      files = Map.of_pairs<Text, Text>([("log", log_of(sample.lines)), ("-", "hot")])
       for name, contents in files { write_file(name, contents) }
 
       input = "0,25\n1,25\n"

@@ -96,9 +96,11 @@ fn hundredths_in(text: [u8]) -> Int {
 // The outcome for any bytes at all, with the whole log in memory and no line cut short.
 pub fn Settings.outcome(self, log: [u8]) -> CommandResult {
   var entries = List<Entry>()
-  for index, ended in log.split('\n').list() {
+  lines = log.split('\n').list()
+  for index, ended in lines {
     line = if ended.last() == '\r' { ended[..ended.size - 1] } else { ended }
     if line.is_empty() or line[0] == '#' { continue }
+    if index == lines.size - 1 { return failed("unfinished {index + 1}") }
 
     fields = line.split(',').list()
     is_well_formed = fields.size == 2

@@ -6,6 +6,9 @@ import ./model { Entry, Settings }
 // `arguments` spells `settings`, and `lines` spells `entries`.
 pub data Sample { settings: Settings, entries: List<Entry>, arguments: Text, lines: List<Text> }
 
+// A log of these lines, each ended by LF.
+pub fn log_of(lines: [Text]) -> Text { lines.map(line => "{line}\n").join("") }
+
 // Leans toward both ends of the range, at every scale.
 fn number_in(edit rng: Rng, low: Int, high: Int) -> Int {
   offset = rng.between(0, (high - low) >> rng.below(20))
@@ -140,7 +143,7 @@ pub fn Sample.disturbed_log(self, edit rng: Rng) -> List<u8> {
   var lines = @lines_with_fillers(edit rng)
   for _ in 0..rng.below(4) { disturb(edit rng, edit lines, rng.below(lines.size)) }
   mix_line_ends(edit rng, edit lines)
-  if rng.chance(0.5) { _ = lines.pop() }
+  if rng.chance(0.2) { _ = lines.pop() }
   lines.join(['\n'])
 }
 

@@ -1,12 +1,12 @@
 // Checks a temperature log, a piece at a time, and collects its readings. Minutes have to rise and
 // are limited, so its memory is bounded however long the log or any line in it is.
 import ./failure { Failure }
-import ./grammar
+import ./grammar { ended_lines, open_line }
 import ./maturity { Minute, Reading, Readings, Temperature }
 import ./numbers
 
 // One byte more than any reading takes. That much of a longer line is still either a comment or
-// malformed, as the whole line is, so the rest needn't be kept.
+// faulty, as the whole line is, so the rest needn't be kept.
 const max_kept_bytes = "0000000,-000.00\r".size + 1
 
 pub type Parser {
@@ -54,8 +54,11 @@ pub fn Parser.finish(take self) -> Readings {
   claim if succeeds { grammar.reads_as(old @fed, result) }
   claim if fails failure { grammar.fails_as(old @fed, failure) }
 
-  @end_line()
   if @first_fault is some(fault) { fail fault }
+
+  // Only its LF shows that a reading is whole: `60,-1` may be the start of `60,-15`.
+  proof kept_part_is_enough(open_line(@fed))
+  if text_unless_ignored(@line) is not none { fail Failure.unfinished(@line_number) }
   if @readings.is_empty() { fail Failure.empty }
 
   // allow(slow-guard): it's one pass over the readings, once in a run.
@@ -95,13 +98,17 @@ fn accept_line(
   edit latest_minute: Minute?,
   edit readings: List<Reading>,
 ) {
-  line = kept.strip_suffix("\r") else kept
-  if line.is_empty() or line.starts_with("#") { return }
-
+  line = text_unless_ignored(kept) else return
   (minute, measured) = parse_line(line, line_number)
   if latest_minute is some(latest) and minute <= latest { fail Failure.order(line_number) }
   latest_minute = minute
   if measured is some(temperature) { readings.push(Reading { minute, temperature }) }
+}
+
+// The line without one CR at its end, or none if it's then empty or a comment.
+fn text_unless_ignored(line: [u8]) -> [u8]? {
+  text = line.strip_suffix("\r") else line
+  if text.is_empty() or text.starts_with("#") { none } else { text }
 }
 
 // Reads `MINUTE,TEMPERATURE`. The form of both fields is checked before the range of either.
@@ -124,17 +131,6 @@ fn parse_line(line: [u8], line_number: Int) -> (Minute, Temperature?) {
   (minute, Temperature.of(measured) else fail Failure.range(line_number))
 }
 
-// The lines that an LF has ended, and the one after them.
-spec fn ended_lines(log: [u8]) -> List<List<u8>> {
-  lines = grammar.lines_of(log)
-  lines[..lines.size - 1]
-}
-
-spec fn open_line(log: [u8]) -> [u8] {
-  lines = grammar.lines_of(log)
-  lines[lines.size - 1]
-}
-
 spec fn kept_part(line: [u8]) -> [u8] { line[..min(line.size, max_kept_bytes)] }
 
 // An LF ends the open line, and any other byte extends it.
@@ -142,7 +138,6 @@ proof fn next_byte(log: [u8], byte: u8) {
   decreases log.size
   claim if byte == '\n' {
     ended_lines(log + [byte]) == ended_lines(log) + [open_line(log)]
-      and ended_lines(log + [byte]) == grammar.lines_of(log)
       and open_line(log + [byte]) == []
   } else {
     ended_lines(log + [byte]) == ended_lines(log)

@@ -25,6 +25,7 @@ check 1 'status pending\nmaturity 166.6\nestimate 600000000\n' \
 
 { printf '0,20\n#'; long_run_of x; printf '\n60,20\n'; } |
   check 0 'status certified\nmaturity 20.0\nstrike 60\n' --target 20 --datum 0 --max-gap 60
-long_run_of 0 | check 2 'error: malformed 1\n' --target 20 --datum 0 --max-gap 60
+{ long_run_of 0; echo; } | check 2 'error: malformed 1\n' --target 20 --datum 0 --max-gap 60
+long_run_of 0 | check 2 'error: unfinished 1\n' --target 20 --datum 0 --max-gap 60
 { long_run_of '\n'; echo hot; } |
   check 2 'error: malformed 100000001\n' --target 20 --datum 0 --max-gap 60
