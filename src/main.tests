@@ -85,6 +85,14 @@ test "a last reading needs its LF, even after the strike minute, but a comment d
   })
 }
 
+test "a sensor that has been silent for more than G minutes is refused" with scenarios {
+  with_tool(() => {
+    expect run_command(usual, "0,20\n60,20\n5000,\n") == refused("20.0", 60, 5000)
+    expect run_command(usual, "0,20\n60,20\n90,\n121,\n5000,\n") == refused("20.0", 60, 5000)
+    expect run_command(usual, "0,\n100,20\n161,\n") == refused("0.0", 100, 161)
+  })
+}
+
 test "the arguments are checked before the file, and a file replaces standard input"
     with scenarios {
   with_tool(() => {
