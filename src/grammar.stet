@@ -159,6 +159,15 @@ pub spec fn fails_as(log: [u8], failure: Failure) -> Bool {
   failure is :empty and readings_in(lines).size == 0
 }
 
+// Some line of the log is dated more than `max_gap` minutes after all of its real readings.
+pub spec fn shows_dead_sensor(log: [u8], max_gap: Int) -> Bool {
+  lines = ended_lines(log)
+  any line in lines {
+    not is_ignored(text_of(line))
+      and every reading in readings_in(lines) { minute_in(text_of(line)) - reading.0 > max_gap }
+  }
+}
+
 // `output` is the three lines for this assessment. A °C·h is 12000 units, and a tenth 1200 (R1).
 pub spec fn is_report_of(assessment: Assessment, output: [u8]) -> Bool {
   degree_hours = assessment.maturity / 12_000

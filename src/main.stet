@@ -146,6 +146,13 @@ fn run() -> Assessment {
     io.printed() is some(output) and grammar.is_report_of(result, output)
   }
 
+  // The harm: nobody is told to wait for a sensor that the log shows to be dead.
+  claim if succeeds and result.status is :pending(_) {
+    last options.parse(_) returned given
+      and last parse_pass(_) returned pass
+      and not grammar.shows_dead_sensor(pass.fed, given.max_gap)
+  }
+
   // It fails only for one of these causes, and prints nothing for either of the first two.
   claim if fails failure {
     if options.parse failed failure or read_log failed failure {
