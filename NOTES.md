@@ -4,7 +4,6 @@
 - **A repeated option that is also the last argument,** as in `--target 5 --target`, fits both `bad-option` and `missing-option`. It's `bad-option`, since reading from left to right meets the repeat before it misses the value.
 - **Output that can't be written** has no failure word in the spec. A caller mustn't take a lost certificate for a delivered one, so the program prints `error: unwritable` and exits with 2.
 - **Some changes to a file can't be seen** while it's read: one that keeps its size and modification time, as two writes within 2 s on a FAT card can, a write that stalls for a whole pass, and any change behind standard input that's a pipe, is partly read already or is open for writing too. Parts of two logs may then be assessed as one. Can whatever replaces a log write a new file and rename it, which is always safe?
-- **A sensor that has died isn't reported until it reads again** (R2, R8). With `--target 30 --datum 0 --max-gap 60`, the lines `0,20`, `60,20` and `5000,` give `estimate 90`, though the log shows that minute to be long past and no later reading can be certified. Should missed readings that run on for more than G be refused?
 - **Leading zeros count as digits,** so `--target 0000030` is `bad-option` and the temperature `0020` is `malformed`. The spec both limits the digits and allows leading zeros "everywhere". Is that what's meant?
 
 ## Rules that must always hold
@@ -19,6 +18,7 @@
 9. The readings that are assessed are exactly the log's, with none lost or added, and never come from two versions of a file.
 10. The printed maturity is never more than the real one (R1).
 11. Wherever a valid log is cut short, what's left gets either the whole log's certificate or no certificate (P7).
+12. A log that shows its sensor silent for more than G minutes since its last real reading is never called pending (P8).
 
 ## Other rules that a user would notice
 - Any argument that doesn't start with `--`, and isn't an option's value, is FILE. So `-` and `-x` name files, while `--`, `--help` and `--target=5` are `bad-option`.
@@ -26,4 +26,5 @@
 - The input is read to its end even after a faulty line, because `unreadable` comes before a line's fault.
 - A file whose size or modification time changes while it's read is `unreadable`, unless it has grown. Then it's read again from the start, and is `unreadable` if it changes during all of three passes. That goes for FILE and for a plain `< file`. Any other standard input is read once, as a stream.
 - A logger that's caught halfway through writing a reading makes the run fail as `unfinished`. It isn't waited for.
+- Only a missed reading shows that a sensor is silent, since there's no clock. A log that just stops is pending, however old it is.
 - A byte-order mark isn't skipped, so it makes the first line `malformed`.

@@ -1,6 +1,6 @@
 # Concrete maturity strike timer
 
-Reads a log of concrete temperatures, sums its Nurse-Saul maturity (ASTM C1074), and certifies the minute at which the formwork may be struck. It refuses to certify across a sensor gap that's longer than allowed. SPEC.md has the exact rules, and NOTES.md the choices made where it's silent.
+Reads a log of concrete temperatures, sums its Nurse-Saul maturity (ASTM C1074), and certifies the minute at which the formwork may be struck. It refuses to certify across a sensor gap that's longer than allowed, and refuses to give an estimate once missed readings have run on for longer than that. SPEC.md has the exact rules, and NOTES.md the choices made where it's silent.
 
 ## Running it
 `stet build` writes the program to tmp/main. It takes `--target N --datum D --max-gap G [FILE]`, in °C·h, °C and minutes, and reads `MINUTE,TEMPERATURE` lines from FILE or standard input.
@@ -23,13 +23,13 @@ The claims are stated in the terms of src/terms.stet and src/grammar.stet, which
 **The assessment** (`assess` in src/maturity.stet), for every list of readings within the spec's limits:
 - It certifies exactly when the target is reached before any gap that's too long (P1).
 - The strike minute is the first at which maturity, summed minute by minute, reaches the target (P2). It's never later than the last reading, and no gap that's too long starts before it.
-- It refuses exactly when the first such gap starts short of the target, and it names that gap (P3).
-- A pending estimate is the first later minute at which the last temperature, if it held, would reach the target. There's none exactly when that temperature is no warmer than the datum (P4).
+- It refuses exactly when the first such gap starts short of the target, and it names that gap. Missed readings that run on for more than G minutes after the last real one are such a gap too, which ends at the last of them (P3).
+- It's pending exactly when there's no such gap and the target isn't reached. The estimate is the first later minute at which the last temperature, if it held, would reach the target. There's none exactly when that temperature is no warmer than the datum (P4).
 - The maturity that it gives is that at the strike minute, the start of the gap or the last reading.
 
 **The log** (`read_log` in src/main.stet, and src/sensor_log.stet), for any bytes, however they arrive:
 - It's `unreadable` if the input can't be opened or a read of it fails, whatever was read before. The only other cause is a file that changes while it's read.
-- If it isn't `unreadable`, a valid log is accepted, and `assess` gets exactly its readings, with none lost, added, changed or moved.
+- If it isn't `unreadable`, a valid log is accepted, and `assess` gets exactly its readings, with none lost, added, changed or moved, and the minute of its last reading, missed or not.
 - Any other log fails with its first fault and that line's number, or as `empty` if it has no fault and no readings. A last line with no LF, unless it's ignored, has the fault `unfinished`, and is never read as a reading.
 
 **The settings** (src/options.stet):
@@ -37,6 +37,7 @@ The claims are stated in the terms of src/terms.stet and src/grammar.stet, which
 
 **The output** (src/main.stet):
 - A run that doesn't fail prints exactly the spec's three lines for that assessment, and exits with its status's code.
+- A log with a missed reading more than G minutes after its last real one is never called pending (P8).
 - The printed maturity is never more than the assessed one, and is less than 0.1 °C·h below it.
 - A run fails only for its arguments, its log or output that can't be written, and then exits with 2. For the first two, standard output gets nothing.
 

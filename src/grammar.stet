@@ -2,7 +2,7 @@
 // writes them. Like terms.stet, it's written from the spec's words, limits included, and calls none
 // of the code.
 import ./failure { Failure }
-import ./maturity { Assessment, Reading }
+import ./maturity { Assessment, Log, Reading }
 
 // 1 to `max_digits` digits.
 pub spec fn is_whole(text: [u8], max_digits: Int) -> Bool {
@@ -106,6 +106,14 @@ pub spec fn fault_of(earlier: [List<u8>], line: [u8]) -> Fault? {
 
 // The fault that's nearest the top, and its line's number, counting every line from 1.
 pub spec fn first_fault(lines: [List<u8>]) -> (Fault, Int)? {
+  // Without a fault, minutes rise, so no line is dated after the last.
+  claim if result is none {
+    every one in lines {
+      is_ignored(text_of(one))
+        or (latest_minute(lines) is some(latest) and minute_in(text_of(one)) <= latest)
+    }
+  }
+
   line = lines.last() else return none
   earlier = lines[..lines.size - 1]
   if first_fault(earlier) is some(found) { return found }
@@ -141,10 +149,13 @@ pub spec fn is_first_fault(lines: [List<u8>], failure: Failure) -> Bool {
   }
 }
 
-// The log is valid, and has these readings.
-pub spec fn reads_as(log: [u8], readings: [Reading]) -> Bool {
+// The log is valid, and has these readings and this last minute.
+pub spec fn reads_as(log: [u8], parsed: Log) -> Bool {
   lines = ended_lines(log)
-  first_fault(lines) is none and not is_unfinished(log) and are_readings_in(lines, readings)
+  first_fault(lines) is none
+    and not is_unfinished(log)
+    and are_readings_in(lines, parsed.readings)
+    and latest_minute(lines) == parsed.last_minute
 }
 
 // The log has to be rejected with this failure. An ended line's fault comes first, then

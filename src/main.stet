@@ -7,7 +7,7 @@ import io
 import system
 import ./failure { Failure }
 import ./grammar
-import ./maturity { Assessment, Readings, units_per_degree_hour }
+import ./maturity { Assessment, Log, units_per_degree_hour }
 import ./options
 import ./sensor_log { Parser }
 
@@ -74,7 +74,7 @@ fn parse_file(file: io.File) -> Parser {
   fail file.error(:changed)
 }
 
-fn read_log(path: Path?) -> Readings {
+fn read_log(path: Path?) -> Log {
   // It reads FILE, or else standard input, and only reads it again if it has changed.
   claim never uses files except [io.open, io.File.stat, io.File.reader, parse_pass]
   claim never uses Stdin except [io.open_stdin, io.stdin, parse_pass]
@@ -131,9 +131,11 @@ fn report(assessment: Assessment) -> Text {
 spec fn is_verdict(assessment: Assessment) -> Bool {
   any options.parse(arguments) returned given {
     (any Env.args() returned real { identical(arguments, real) })
-      and any read_log(file) returned readings {
+      and any read_log(file) returned log {
         identical(file, given.file)
-          and assessment == maturity.assess(given.target, given.datum, given.max_gap, readings)
+          and assessment == maturity.assess(
+            given.target, given.datum, given.max_gap, log.readings, log.last_minute,
+          )
       }
   }
 }
@@ -165,8 +167,9 @@ fn run() -> Assessment {
   claim if succeeds { io.write_stdout never failed }
 
   given = options.parse(Env.args())
-  readings = read_log(given.file)
-  assessment = maturity.assess(given.target, given.datum, given.max_gap, readings)
+  log = read_log(given.file)
+  assessment =
+    maturity.assess(given.target, given.datum, given.max_gap, log.readings, log.last_minute)
   io.write_stdout(report(assessment)) catch _ { fail Failure.unwritable }
   assessment
 }

@@ -93,6 +93,32 @@ test "a sensor that has been silent for more than G minutes is refused" with sce
   })
 }
 
+test "a silence of exactly G minutes is pending, and one more is refused, warm or cold"
+    with scenarios {
+  with_tool(() => {
+    expect run_command(usual, "0,20\n60,20\n120,\n") == pending("20.0", "90")
+    expect run_command(usual, "0,20\n60,20\n121,\n# end") == refused("20.0", 60, 121)
+    expect run_command(usual, "0,-5\n60,\n") == pending("0.0", "none")
+    expect run_command(usual, "0,-5\n61,\n") == refused("0.0", 0, 61)
+  })
+}
+
+test "a dead sensor doesn't change a certificate, an earlier gap or a failure" with scenarios {
+  with_tool(() => {
+    expect run_command("--target 20 --datum 0 --max-gap 60", "0,20\n60,20\n5000,\n")
+      == certified("20.0", 60)
+    expect run_command(usual, "0,20\n61,20\n5000,\n") == refused("0.0", 0, 61)
+    expect run_command(usual, "0,\n5000,\n") == failed("empty")
+    expect run_command(usual, "0,20\n5000,") == failed("unfinished 2")
+  })
+}
+
+test "missed readings before the first remaining one are no gap" with scenarios {
+  with_tool(() => {
+    expect run_command(usual, "0,\n100,\n5000,20\n") == pending("0.0", "5090")
+  })
+}
+
 test "the arguments are checked before the file, and a file replaces standard input"
     with scenarios {
   with_tool(() => {
@@ -479,6 +505,17 @@ test "those samples reach every status at the far ends of the limits" {
       expect reached.has((code, copy end))
     }
   }
+}
+
+test "some of those samples are refused only for a dead sensor" {
+  var rng = random.new(1), count = 0
+  for _ in 0..200 {
+    sample = samples.valid(edit rng)
+    remaining = sample.entries.filter(entry => entry.1 is not none)
+    if sample.settings.verdict(sample.entries) != sample.settings.verdict(remaining) { count += 1 }
+  }
+
+  expect count > 0
 }
 
 test "wherever a log is cut, what's left gets the whole log's certificate or none" (seed: u64)

@@ -1,7 +1,7 @@
 // Sums Nurse-Saul maturity over a log's readings, and decides whether the formwork may be struck.
 import ./terms {
   held_rate, is_first_gap, is_unbroken_to, length, maturity_at_minute, maturity_at_reading,
-  projected_maturity,
+  projected_maturity, runs_out, silence,
 }
 
 // Maturity is counted in units of 1/12000 °C·h. That's what one minute adds for each hundredth of a
@@ -19,6 +19,9 @@ pub data Reading { minute: Minute, temperature: Temperature }
 
 pub type Readings = List<Reading>
   where it.size > 0, every i in 1..it.size { it[i - 1].minute < it[i].minute }
+
+// The remaining readings, and the minute of the log's last reading, which may be a missed one.
+pub data Log { readings: Readings, last_minute: Minute }
 
 pub type Status =
   | certified(strike: Minute)
@@ -40,7 +43,13 @@ fn estimate_from(last: Reading, datum: Datum, remaining: Size) -> Int? {
   last.minute + remaining.ceil_div(gain)
 }
 
-pub fn assess(target: Target, datum: Datum, max_gap: MaxGap, readings: Readings) -> Assessment {
+pub fn assess(
+  target: Target,
+  datum: Datum,
+  max_gap: MaxGap,
+  readings: Readings,
+  last_minute: Minute,
+) -> Assessment {
   // P1: it certifies exactly when the target is reached by the end of an unbroken run of intervals.
   claim (result.status is :certified(_)) == any i in 0..readings.size - 1 {
     is_unbroken_to(readings, max_gap, i + 1)
@@ -55,21 +64,34 @@ pub fn assess(target: Target, datum: Datum, max_gap: MaxGap, readings: Readings)
   }
 
   // P3: it refuses exactly when the first gap starts short of the target, and it names that gap.
-  claim (result.status is :refused(_, _)) == any i in 0..readings.size - 1 {
-    is_first_gap(readings, max_gap, i) and maturity_at_reading(readings, datum, i) < target
-  }
+  // Too long a silence after the last remaining reading is a gap too.
+  spec ends_in_gap =
+    runs_out(readings, target, datum, max_gap) and silence(readings, last_minute) > max_gap
+  claim (result.status is :refused(_, _))
+    == (ends_in_gap or any i in 0..readings.size - 1 {
+      is_first_gap(readings, max_gap, i) and maturity_at_reading(readings, datum, i) < target
+    })
 
   claim if result.status is :refused(start, end) {
-    any i in 0..readings.size - 1 {
-      is_first_gap(readings, max_gap, i)
-        and start == readings[i].minute
-        and end == readings[i + 1].minute
-        and result.maturity == maturity_at_reading(readings, datum, i)
+    if ends_in_gap {
+      start == readings[readings.size - 1].minute
+        and end == last_minute
+        and result.maturity == maturity_at_reading(readings, datum, readings.size - 1)
+    } else {
+      any i in 0..readings.size - 1 {
+        is_first_gap(readings, max_gap, i)
+          and start == readings[i].minute
+          and end == readings[i + 1].minute
+          and result.maturity == maturity_at_reading(readings, datum, i)
+      }
     }
   }
 
-  // P4: the estimate is the first later minute at which the last temperature would reach the
-  // target.
+  // P4: it's pending exactly when the intervals run out and the sensor hasn't been silent too long.
+  // The estimate is the first later minute at which the last temperature would reach the target.
+  claim (result.status is :pending(_))
+    == (runs_out(readings, target, datum, max_gap) and silence(readings, last_minute) <= max_gap)
+
   claim if result.status is :pending(estimate) {
     result.maturity == maturity_at_reading(readings, datum, readings.size - 1)
       and (estimate is none) == (held_rate(readings, datum) <= 0)
@@ -119,6 +141,11 @@ pub fn assess(target: Target, datum: Datum, max_gap: MaxGap, readings: Readings)
     maturity += gain * minutes
   }
 
+  // After so long a silence, the next reading could only end a gap (R10).
   last = readings[readings.size - 1]
+  if last_minute - last.minute > max_gap {
+    return Assessment { status: :refused(last.minute, last_minute), maturity }
+  }
+
   Assessment { status: :pending(estimate_from(last, datum, target - maturity)), maturity }
 }

@@ -1,7 +1,7 @@
 // Takes the target in °C·h, and the datum and the temperatures in hundredths of °C.
 fn assess_log(degree_hours: Int, datum: Datum, max_gap: MaxGap, log: [(Int, Int)]) -> Assessment {
   readings = log.map(((minute, temperature)) => Reading { minute, temperature })
-  assess(degree_hours * 12_000, datum, max_gap, readings)
+  assess(degree_hours * 12_000, datum, max_gap, readings, readings[readings.size - 1].minute)
 }
 
 test "the strike minute may fall inside an interval" {

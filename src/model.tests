@@ -29,7 +29,7 @@ pub type Entry = (Int, Int?)
 
 fn tenths_text(units: Int) -> Text { "{units / 12_000}.{units % 12_000 / 1200}" }
 
-// R1 to R8 on a valid log, a minute at a time and with no division.
+// R1 to R8 and R10 on a valid log, a minute at a time and with no division.
 pub fn Settings.verdict(self, entries: [Entry]) -> CommandResult {
   var previous: (Int, Int)? = none, units = 0
   for (minute, measured) in entries {
@@ -46,6 +46,11 @@ pub fn Settings.verdict(self, entries: [Entry]) -> CommandResult {
   }
 
   (last_minute, last_temperature) = previous else return failed("empty")
+  if entries.last_where(entry => entry.1 is none) is some((missed, _))
+      and missed - last_minute > @max_gap {
+    return refused(tenths_text(units), last_minute, missed)
+  }
+
   if last_temperature <= @datum { return pending(tenths_text(units), "none") }
 
   // An estimate can be 600 million minutes away, so this strides while it stays short of the

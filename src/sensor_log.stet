@@ -2,7 +2,7 @@
 // are limited, so its memory is bounded however long the log or any line in it is.
 import ./failure { Failure }
 import ./grammar { ended_lines, open_line }
-import ./maturity { Minute, Reading, Readings, Temperature }
+import ./maturity { Log, Minute, Reading, Temperature }
 import ./numbers
 
 // One byte more than any reading takes. That much of a longer line is still either a comment or
@@ -49,8 +49,8 @@ pub fn Parser.feed(edit self, bytes: [u8]) {
   }
 }
 
-// Ends the log, and returns its readings without the missed ones, or fails with its first fault.
-pub fn Parser.finish(take self) -> Readings {
+// Ends the log and returns it, or fails with its first fault.
+pub fn Parser.finish(take self) -> Log {
   claim if succeeds { grammar.reads_as(old @fed, result) }
   claim if fails failure { grammar.fails_as(old @fed, failure) }
 
@@ -59,10 +59,12 @@ pub fn Parser.finish(take self) -> Readings {
   // Only its LF shows that a reading is whole: `60,-1` may be the start of `60,-15`.
   proof kept_part_is_enough(open_line(@fed))
   if text_unless_ignored(@line) is not none { fail Failure.unfinished(@line_number) }
+
+  last_minute = @latest_minute else fail Failure.empty
   if @readings.is_empty() { fail Failure.empty }
 
   // allow(slow-guard): it's one pass over the readings, once in a run.
-  @readings
+  Log { readings: @readings, last_minute }
 }
 
 fn Parser.extend_line(edit self, byte: u8) {

@@ -1,7 +1,7 @@
 fn parse(log: [u8]) -> List<(Int, Int)> {
   var parser = Parser.new()
   parser.feed(log)
-  parser.finish().map(reading => (Int(reading.minute), Int(reading.temperature)))
+  parser.finish().readings.map(reading => (Int(reading.minute), Int(reading.temperature)))
 }
 
 test "lines end in LF or CRLF, and an ignored last line needs neither" {
@@ -94,6 +94,6 @@ test "it doesn't matter where the input is cut into pieces" {
   var parser = Parser.new()
   parser.feed(log[..cut])
   parser.feed(log[cut..])
-  expect parser.finish()
+  expect parser.finish().readings
     == [Reading { minute: 0, temperature: -400 }, Reading { minute: 60, temperature: -125 }]
 }

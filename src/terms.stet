@@ -41,6 +41,21 @@ pub spec fn is_first_gap(readings: [Reading], max_gap: Int, i: Int) -> Bool {
   length(readings, i) > max_gap and is_unbroken_to(readings, max_gap, i)
 }
 
+// R8: the intervals run out, with none too long and the target not reached.
+pub spec fn runs_out(readings: [Reading], target: Int, datum: Int, max_gap: Int) -> Bool {
+  require readings.size > 0
+
+  is_unbroken_to(readings, max_gap, readings.size - 1)
+    and maturity_at_reading(readings, datum, readings.size - 1) < target
+}
+
+// R10: the minutes from the last remaining reading to the last of all, which may be a missed one.
+pub spec fn silence(readings: [Reading], last_minute: Int) -> Int {
+  require readings.size > 0
+
+  last_minute - readings[readings.size - 1].minute
+}
+
 // R8: the maturity at `minute`, had the last reading's temperature held since it was taken.
 pub spec fn projected_maturity(readings: [Reading], datum: Int, minute: Int) -> Int {
   require readings.size > 0

@@ -23,6 +23,11 @@ check 1 'status pending\nmaturity 166.6\nestimate 600000000\n' \
   --target 100000 --datum -1.01 --max-gap 1 < log
 { cat log; echo 1000000,; } | check 2 'error: order 1000002\n' --target 1 --datum -7 --max-gap 1
 
+# The sensor dies after its first reading, and its logger carries on to the last minute.
+awk 'BEGIN { print "0,20"; for (minute = 1; minute <= 1000000; minute++) print minute "," }' |
+  check 3 'status refused\nmaturity 0.0\ngap 0 1000000\nrefused: gap\n' \
+    --target 1 --datum 0 --max-gap 1440
+
 { printf '0,20\n#'; long_run_of x; printf '\n60,20\n'; } |
   check 0 'status certified\nmaturity 20.0\nstrike 60\n' --target 20 --datum 0 --max-gap 60
 { long_run_of 0; echo; } | check 2 'error: malformed 1\n' --target 20 --datum 0 --max-gap 60
