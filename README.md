@@ -32,6 +32,9 @@ The claims are stated in the terms of src/terms.stet and src/grammar.stet, which
 - If it isn't `unreadable`, a valid log is accepted, and `assess` gets exactly its readings, with none lost, added, changed or moved, and the minute of its last reading, missed or not.
 - Any other log fails with its first fault and that line's number, or as `empty` if it has no fault and no readings. A last line with no LF, unless it's ignored, has the fault `unfinished`, and is never read as a reading.
 
+**A log that's cut short** (src/cut_log.stet):
+- Wherever a valid log is cut, what's left gets either the whole log's certificate or none (P7). It may still be pending or refused where the whole log isn't.
+
 **The settings** (src/options.stet):
 - If the command line is accepted, the target, the datum and G are each the value of an argument that follows the option's name, and have the spec's form and range.
 
@@ -52,7 +55,6 @@ The claims are stated in the terms of src/terms.stet and src/grammar.stet, which
 - That a broken stream, a bad block or a file that's cut short shows up as a failed read (src/main.tests, and test/broken_input.sh on a real terminal).
 - That a file that's overwritten while it's read gets the outcome of one whole version or is `unreadable`, and that a logger's added lines don't make a run fail. NOTES.md says which changes can't be seen.
 - Later readings don't change a certificate (P5), and comments, empty lines and CRLF don't change the output (P6).
-- A log that's cut short gets the whole log's certificate or none (P7).
 - A log with a reading for each of the million minutes, and lines of 100 MB (test/largest.sh).
 
 Whole runs are also compared with a slow model (src/model.tests), on generated settings and logs from the whole of the spec's limits, and on logs and command lines with faults.
