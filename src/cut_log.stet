@@ -21,6 +21,8 @@ pub proof fn earns_no_other_certificate(
 
   ended_lines_stay(kept, lost)
   readings_stay(ended_lines(kept), ended_lines(kept + lost))
+
+  // So the cut only takes away later readings, and they add nothing to any earlier maturity.
   prove is_start_of(part.readings, whole.readings)
   reading_sums_stay(part.readings, whole.readings, datum)
   minute_sums_stay(part.readings, whole.readings, datum)
@@ -34,10 +36,7 @@ proof fn ended_lines_stay(kept: [u8], lost: [u8]) {
   decreases kept.size
   claim is_start_of(ended_lines(kept), ended_lines(kept + lost))
 
-  if kept.cut('\n') is (first, some(rest)) {
-    ended_lines_stay(rest, lost)
-    parts_join(first, '\n', rest + lost)
-  }
+  if kept.cut('\n') is (first, some(rest)) { ended_lines_stay(rest, lost) }
 }
 
 proof fn readings_stay(start: [List<u8>], lines: [List<u8>]) {

@@ -131,9 +131,11 @@ pub fn assess(
       wait = (target - maturity).ceil_div(gain)
       strike = start.minute + wait
 
-      // The target is reached at `strike` and not a minute sooner, and maturity never falls.
+      // The target is reached at `strike` and not a minute sooner.
       proof terms.sums_agree(readings, datum, i, strike)
       proof terms.sums_agree(readings, datum, i, strike - 1)
+
+      // Maturity never falls, so no earlier minute reaches the target either.
       proof terms.never_falls(readings, datum, strike - 1)
       return Assessment { status: :certified(strike), maturity: maturity + gain * wait }
     }
