@@ -1,10 +1,7 @@
 # Notes
 
 ## Open questions about the spec
-- **A repeated option that is also the last argument,** as in `--target 5 --target`, fits both `bad-option` and `missing-option`. It's `bad-option`, since reading from left to right meets the repeat before it misses the value.
-- **Output that can't be written** has no failure word in the spec. A caller mustn't take a lost certificate for a delivered one, so the program prints `error: unwritable` and exits with 2.
-- **Some changes to a file can't be seen** while it's read: one that keeps its size and modification time, as two writes within 2 s on a FAT card can, a write that stalls for a whole pass, and any change behind standard input that's a pipe, is partly read already or is open for writing too. Parts of two logs may then be assessed as one. Can whatever replaces a log write a new file and rename it, which is always safe?
-- **Leading zeros count as digits,** so `--target 0000030` is `bad-option` and the temperature `0020` is `malformed`. The spec both limits the digits and allows leading zeros "everywhere". Is that what's meant?
+None.
 
 ## Rules that must always hold
 1. Formwork is never certified before the concrete has reached the target, and it is certified once an unbroken log shows that it has (P1).
@@ -15,7 +12,7 @@
 6. Comments, empty lines and CRLF line ends never change a valid log's answer (P6).
 7. A log with a faulty line gets no verdict, even if the fault comes after the strike minute (R7).
 8. Input that stops being readable is `unreadable`. The part that was read gets no verdict, and none of its lines' faults is reported.
-9. The readings that are assessed are exactly the log's, with none lost or added, and never come from two versions of a file.
+9. The readings that are assessed are exactly the log's, with none lost or added, and never come from two versions of a file. README.md gives the changes to a file that can't be seen.
 10. The printed maturity is never more than the real one (R1).
 11. Wherever a valid log is cut short, what's left gets either the whole log's certificate or no certificate (P7).
 12. A log that shows its sensor silent for more than G minutes since its last real reading is never called pending (P8).
@@ -25,6 +22,5 @@
 - Standard input that can't be read is `unreadable`, as FILE would be.
 - The input is read to its end even after a faulty line, because `unreadable` comes before a line's fault.
 - A file whose size or modification time changes while it's read is `unreadable`, unless it has grown. Then it's read again from the start, and is `unreadable` if it changes during all of three passes. That goes for FILE and for a plain `< file`. Any other standard input is read once, as a stream.
-- A logger that's caught halfway through writing a reading makes the run fail as `unfinished`. It isn't waited for.
 - Only a missed reading shows that a sensor is silent, since there's no clock. A log that just stops is pending, however old it is.
 - A byte-order mark isn't skipped, so it makes the first line `malformed`.

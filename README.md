@@ -17,6 +17,14 @@ It exits with 0 for certified, 1 for pending, 2 for a failure and 3 for refused.
 - If you typed the log, check that its last line is complete, press Enter at the end of that line, and save it. At a terminal, press Enter before Ctrl-D.
 - If it came from a logger or is a copy, don't add the line break, which would pass off a cut number as a whole one. Run it again once the logger has finished the line, or copy the log again.
 
+### Replacing a log
+To replace a log, write a new file and rename it over the old one, as in `cp new.txt slab.tmp && mv slab.tmp slab.txt`. A run then reads one whole version.
+
+A logger may add lines during a run. A log that's overwritten during one is read again or is `unreadable`, but only if the change can be seen. These can't, so parts of two logs may be assessed as one:
+- a change that keeps the file's size and modification time, as two writes within 2 s on a FAT card can
+- a write that stalls for the whole of a pass over the file
+- any change behind standard input that's a pipe, is partly read already or is open for writing too
+
 ## What's proved
 The claims are stated in the terms of src/terms.stet and src/grammar.stet, which are written from the spec and call none of the code.
 
@@ -53,7 +61,7 @@ The claims are stated in the terms of src/terms.stet and src/grammar.stet, which
 - Which command lines are accepted, which of their faults is reported, and which argument is FILE.
 - The words on standard error.
 - That a broken stream, a bad block or a file that's cut short shows up as a failed read (src/main.tests, and test/broken_input.sh on a real terminal).
-- That a file that's overwritten while it's read gets the outcome of one whole version or is `unreadable`, and that a logger's added lines don't make a run fail. NOTES.md says which changes can't be seen.
+- That a file that's overwritten while it's read gets the outcome of one whole version or is `unreadable`, and that a logger's added lines don't make a run fail. "Replacing a log" says which changes can't be seen.
 - Later readings don't change a certificate (P5), and comments, empty lines and CRLF don't change the output (P6).
 - A log with a reading for each of the million minutes, and lines of 100 MB (test/largest.sh).
 

@@ -9,7 +9,7 @@ pub type Failure =
   | range(line_number: Int)
   | order(line_number: Int)
   | empty
-  | unwritable  // The spec has no word for lost output (see NOTES.md).
+  | unwritable
 
 // What follows `error: `.
 pub fn Failure.message(self) -> Text {
