@@ -1,5 +1,6 @@
 // Checks a temperature log, a piece at a time, and collects its readings. Minutes have to rise and
 // are limited, so its memory is bounded however long the log or any line in it is.
+import hint
 import ./failure { Failure }
 import ./grammar { ended_lines, open_line }
 import ./maturity { Log, Minute, Reading, Temperature }
@@ -76,8 +77,7 @@ fn Parser.extend_line(edit self, byte: u8) {
   if @line.size < max_kept_bytes { @line.push(byte) }
 }
 
-// Without `inline`, the loop in `feed` was measured at three times as slow on long comments.
-inline fn Parser.end_line(edit self) {
+fn Parser.end_line(edit self) {
   claim @fed == old @fed + ['\n']
 
   // The open line joins the ended ones, and the part that was kept can stand for it.
@@ -100,6 +100,9 @@ fn accept_line(
   edit latest_minute: Minute?,
   edit readings: List<Reading>,
 ) {
+  // With this inlined, the loop in `feed` isn't vectorized, and is four times as slow on comments.
+  hint.no_inline()
+
   line = text_unless_ignored(kept) else return
   (minute, measured) = parse_line(line, line_number)
   if latest_minute is some(latest) and minute <= latest { fail Failure.order(line_number) }
