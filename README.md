@@ -30,10 +30,10 @@ The claims are stated in the terms of src/terms.stet and src/grammar.stet, which
 
 **The assessment** (`assess` in src/maturity.stet), for every list of readings within the spec's limits:
 - It certifies exactly when the target is reached before any gap that's too long (P1).
-- The strike minute is the first at which maturity, summed minute by minute, reaches the target (P2). It's never later than the last reading, and no gap that's too long starts before it.
+- The strike minute is the first at which maturity, summed minute by minute, reaches the target (P2). It's never later than the last real reading, and no gap that's too long starts before it.
 - It refuses exactly when the first such gap starts short of the target, and it names that gap. Missed readings that run on for more than G minutes after the last real one are such a gap too, which ends at the last of them (P3).
 - It's pending exactly when there's no such gap and the target isn't reached. The estimate is the first later minute at which the last temperature, if it held, would reach the target. There's none exactly when that temperature is no warmer than the datum (P4).
-- The maturity that it gives is that at the strike minute, the start of the gap or the last reading.
+- The maturity that it gives is that at the strike minute, the start of the gap or the last real reading.
 
 **The log** (`read_log` in src/main.stet, and src/sensor_log.stet), for any bytes, however they arrive:
 - It's `unreadable` if the input can't be opened or a read of it fails, whatever was read before. The only other cause is a file that changes while it's read.
@@ -61,7 +61,7 @@ The claims are stated in the terms of src/terms.stet and src/grammar.stet, which
 - Which command lines are accepted, which of their faults is reported, and which argument is FILE.
 - The words on standard error.
 - That a broken stream, a bad block or a file that's cut short shows up as a failed read (src/main.tests, and test/broken_input.sh on a real terminal).
-- That a file that's overwritten while it's read gets the outcome of one whole version or is `unreadable`, and that a logger's added lines don't make a run fail. "Replacing a log" says which changes can't be seen.
+- That a file that's overwritten while it's read gets the outcome of one whole version or is `unreadable`, and that whole lines added by a logger don't make a run fail. "Replacing a log" says which changes can't be seen.
 - Later readings don't change a certificate (P5), and comments, empty lines and CRLF don't change the output (P6).
 - A log with a reading for each of the million minutes, and lines of 100 MB (test/largest.sh).
 
