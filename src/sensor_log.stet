@@ -1,6 +1,5 @@
 // Checks a temperature log, a piece at a time, and collects its readings. Minutes have to rise and
 // are limited, so its memory is bounded however long the log or any line in it is.
-import hint
 import ./failure { Failure }
 import ./grammar { ended_lines, open_line }
 import ./maturity { Log, Minute, Reading, Temperature }
@@ -22,6 +21,8 @@ pub type Parser {
   claim if @readings.last() is some(last) {
     @latest_minute is some(latest) and last.minute <= latest
   }
+
+  claim @line.size <= max_kept_bytes
 
   // It holds what the spec says of the lines that have ended, however they were cut into pieces.
   claim if @first_fault is some(fault) {
@@ -45,8 +46,18 @@ pub fn Parser.new() -> Parser {
 pub fn Parser.feed(edit self, bytes: [u8]) {
   claim @fed == old @fed + bytes
 
-  for byte in bytes {
-    if byte == '\n' { @end_line() } else { @extend_line(byte) }
+  var rest = bytes
+  while not rest.is_empty() {
+    invariant @fed + rest == old @fed + bytes
+
+    if rest[0] == '\n' {
+      @end_line()
+      rest = rest[1..]
+    } else {
+      piece = rest.cut('\n').0
+      @extend_line(piece)
+      rest = rest[piece.size..]
+    }
   }
 }
 
@@ -68,20 +79,20 @@ pub fn Parser.finish(take self) -> Log {
   Log { readings: @readings, last_minute }
 }
 
-fn Parser.extend_line(edit self, byte: u8) {
-  proved require byte != '\n'
-  claim @fed == old @fed + [byte]
+fn Parser.extend_line(edit self, piece: [u8]) {
+  proved require not piece.has('\n')
+  claim @fed == old @fed + piece
 
-  proof next_byte(@fed, byte)
-  @fed = proof_only(@fed + [byte])
-  if @line.size < max_kept_bytes { @line.push(byte) }
+  proof line_extends(@fed, piece)
+  @fed = proof_only(@fed + piece)
+  @line.extend(piece.first_items(max_kept_bytes - @line.size))
 }
 
 fn Parser.end_line(edit self) {
   claim @fed == old @fed + ['\n']
 
   // The open line joins the ended ones, and the part that was kept can stand for it.
-  proof next_byte(@fed, '\n')
+  proof line_ends(@fed)
   proof kept_part_is_enough(open_line(@fed))
   @fed = proof_only(@fed + ['\n'])
   if @first_fault is not none { return }
@@ -100,9 +111,6 @@ fn accept_line(
   edit latest_minute: Minute?,
   edit readings: List<Reading>,
 ) {
-  // With this inlined, the loop in `feed` isn't vectorized, and is four times as slow on comments.
-  hint.no_inline()
-
   line = text_unless_ignored(kept) else return
   (minute, measured) = parse_line(line, line_number)
   if latest_minute is some(latest) and minute <= latest { fail Failure.order(line_number) }
@@ -138,20 +146,24 @@ fn parse_line(line: [u8], line_number: Int) -> (Minute, Temperature?) {
 
 spec fn kept_part(line: [u8]) -> [u8] { line[..min(line.size, max_kept_bytes)] }
 
-// An LF ends the open line, and any other byte extends it.
-proof fn next_byte(log: [u8], byte: u8) {
+// An LF ends the open line.
+proof fn line_ends(log: [u8]) {
+  claim ended_lines(log + ['\n']) == ended_lines(log) + [open_line(log)]
+  claim open_line(log + ['\n']) == []
+
+  parts_join(log, '\n', [])
+}
+
+// Any other bytes extend it.
+proof fn line_extends(log: [u8], piece: [u8]) {
+  require not piece.has('\n')
   decreases log.size
-  claim if byte == '\n' {
-    ended_lines(log + [byte]) == ended_lines(log) + [open_line(log)]
-      and open_line(log + [byte]) == []
-  } else {
-    ended_lines(log + [byte]) == ended_lines(log)
-      and open_line(log + [byte]) == open_line(log) + [byte]
-  }
+  claim ended_lines(log + piece) == ended_lines(log)
+  claim open_line(log + piece) == open_line(log) + piece
 
   if log.cut('\n') is (first, some(rest)) {
-    next_byte(rest, byte)
-    parts_join(first, '\n', rest + [byte])
+    line_extends(rest, piece)
+    parts_join(first, '\n', rest + piece)
   }
 }
 
