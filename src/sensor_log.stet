@@ -68,8 +68,10 @@ pub fn Parser.finish(take self) -> Log {
 
   if @first_fault is some(fault) { fail fault }
 
-  // Only its LF shows that a reading is whole: `60,-1` may be the start of `60,-15`.
+  // The part that was kept shows whether the last line is ignored.
   proof kept_part_is_enough(open_line(@fed))
+
+  // Only its LF shows that a reading is whole: `60,-1` may be the start of `60,-15`.
   if text_unless_ignored(@line) is not none { fail Failure.unfinished(@line_number) }
 
   last_minute = @latest_minute else fail Failure.empty
@@ -91,8 +93,10 @@ fn Parser.extend_line(edit self, piece: [u8]) {
 fn Parser.end_line(edit self) {
   claim @fed == old @fed + ['\n']
 
-  // The open line joins the ended ones, and the part that was kept can stand for it.
+  // The open line joins the ended ones.
   proof line_ends(@fed)
+
+  // The part of it that was kept can stand for it.
   proof kept_part_is_enough(open_line(@fed))
   @fed = proof_only(@fed + ['\n'])
   if @first_fault is not none { return }
@@ -150,8 +154,6 @@ spec fn kept_part(line: [u8]) -> [u8] { line[..min(line.size, max_kept_bytes)] }
 proof fn line_ends(log: [u8]) {
   claim ended_lines(log + ['\n']) == ended_lines(log) + [open_line(log)]
   claim open_line(log + ['\n']) == []
-
-  parts_join(log, '\n', [])
 }
 
 // Any other bytes extend it.
