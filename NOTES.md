@@ -1,9 +1,11 @@
 # Notes
 
 ## Open questions about the spec
-None.
+- May a pour be pending when one of its sensors has died after reaching the target? With `--target 20 --datum 0 --max-gap 60 --sensors a,b`, the lines `0,20,5`, `60,20,5`, `120,,5` and `180,,5` are pending, governed by b, although a has been silent for 120 minutes. The program follows R13 and R14, and takes P8 to be about each sensor, since nobody is waiting for a.
 
 ## Rules that must always hold
+Rules 1 to 4, 10 and 12 hold for each sensor of a pour, and the others for the pour as a whole.
+
 1. Formwork is never certified before the concrete has reached the target, and it is certified once an unbroken log shows that it has (P1).
 2. The strike minute is the first whole minute at which the target is reached, and is never later than the last reading (P2).
 3. Nothing is certified across a sensor gap that's longer than allowed. The refusal names the first such gap (P3).
@@ -16,6 +18,9 @@ None.
 10. The printed maturity is never more than the real one (R1).
 11. Wherever a valid log is cut short, what's left gets either the whole log's certificate or no certificate (P7).
 12. A log that shows its sensor silent for more than G minutes since its last real reading is never called pending (P8).
+13. A pour is never certified for a minute at which any of its sensors is still short of the target, or across a gap that any of them had before reaching it (P9).
+14. Each sensor's line says just what a log of that sensor alone would get, whatever the other columns hold (P10).
+15. A pour's estimate is never earlier than any sensor's estimate or strike minute (R15).
 
 ## Other rules that a user would notice
 - Any argument that doesn't start with `--`, and isn't an option's value, is FILE. So `-` and `-x` name files, while `--`, `--help` and `--target=5` are `bad-option`.
@@ -23,4 +28,5 @@ None.
 - The input is read to its end even after a faulty line, because `unreadable` comes before a line's fault.
 - A file whose size or modification time changes while it's read is `unreadable`, unless it has grown. Then it's read again from the start, and is `unreadable` if it changes during all of three passes. That goes for FILE and for a plain `< file`. Any other standard input is read once, as a stream.
 - Only a missed reading shows that a sensor is silent, since there's no clock. A log that just stops is pending, however old it is.
+- A pour's `maturity` line is the governing sensor's, which needn't be the least of its sensors'.
 - A byte-order mark isn't skipped, so it makes the first line `malformed`.
