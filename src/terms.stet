@@ -1,8 +1,8 @@
-// The terms in which SPEC.md states its promises, for the claims on `maturity.assess`. They're
-// written from the spec's words and call none of the code, so that one slip can't change both.
+// The terms in which SPEC.md states its promises, for the claims on assessing a sensor or a pour.
+// They're written from the spec's words and call none of the code, so one slip can't change both.
 //
 // Interval i joins readings i and i + 1.
-import ./maturity { Reading }
+import ./maturity { Assessment, Reading }
 
 pub spec fn length(readings: [Reading], i: Int) -> Int {
   require 0 <= i < readings.size - 1
@@ -96,6 +96,44 @@ pub spec fn maturity_at_minute(readings: [Reading], datum: Int, minute: Int) -> 
 
   if minute <= 0 { return 0 }
   maturity_at_minute(readings, datum, minute - 1) + rate_during(readings, datum, minute - 1)
+}
+
+// R14: sensor `at` governs the pour. Of two that tie, the first does.
+pub spec fn governs(sensors: [Assessment], at: Int) -> Bool {
+  0 <= at < sensors.size and every i, other in sensors {
+    match sensors[at].status {
+      :refused(start, _) => if other.status is :refused(other_start, _) {
+        start < other_start or (start == other_start and at <= i)
+      }
+      :pending(estimate) => other.status is not :refused(_, _)
+        and if other.status is :pending(other_estimate) {
+          is_later(estimate, other_estimate) or (estimate == other_estimate and at <= i)
+        }
+      :certified(strike) => other.status is :certified(other_strike)
+        and (strike > other_strike or (strike == other_strike and at <= i))
+    }
+  }
+}
+
+// `none` is later than any minute.
+spec fn is_later(estimate: Int?, other: Int?) -> Bool {
+  other is some(other_minute) and if estimate is some(minute) { minute > other_minute }
+}
+
+// R15: it's the governing sensor's, except that an estimate gives way to the latest strike minute
+// that comes after it.
+pub spec fn is_pours_assessment(sensors: [Assessment], governing: Int, pour: Assessment) -> Bool {
+  require 0 <= governing < sensors.size
+
+  :pending(some(own)) = sensors[governing].status else return pour == sensors[governing]
+  pour.maturity == sensors[governing].maturity
+    and pour.status is :pending(some(estimate))
+    and estimate >= own
+    and (every sensor in sensors {
+      if sensor.status is :certified(strike) { strike <= estimate }
+    })
+    and (estimate == own
+      or any sensor in sensors { sensor.status is :certified(strike) and strike == estimate })
 }
 
 spec fn is_rising(readings: [Reading]) -> Bool {
