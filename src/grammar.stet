@@ -2,6 +2,7 @@
 // writes them. Like terms.stet, it's written from the spec's words, limits included, and calls none
 // of the code.
 import ./failure { Failure }
+import ./layout { Layout }
 import ./maturity { Assessment, Log, Reading }
 
 // 1 to `max_digits` digits.
@@ -42,6 +43,57 @@ pub spec fn datum_in(text: [u8]) -> Int? {
 
 pub spec fn max_gap_in(text: [u8]) -> Int? {
   if is_whole(text, 4) and 1 <= whole(text) <= 1440 { whole(text) } else { none }
+}
+
+// 1 to 16 ASCII letters, digits or hyphens, of which the first isn't a hyphen.
+pub spec fn is_name(text: [u8]) -> Bool {
+  1 <= text.size <= 16
+    and text[0] != '-'
+    and every byte in text { byte is 'a'..='z' | 'A'..='Z' | '0'..='9' | '-' }
+}
+
+// 1 to 16 entries, each `-` or a name, and at least one a name.
+pub spec fn is_sensor_list(list: [u8]) -> Bool {
+  entries = list.parts(',')
+  entries.size <= 16
+    and (every entry in entries { entry == "-" or is_name(entry) })
+    and any entry in entries { is_name(entry) }
+}
+
+// The names among the entries, once each, in order of first appearance.
+pub spec fn names_in(entries: [List<u8>]) -> List<List<u8>> {
+  entry = entries.last() else return []
+  earlier = entries[..entries.size - 1]
+  if entry == "-" or earlier.has(entry) { names_in(earlier) } else { names_in(earlier) + [entry] }
+}
+
+// There's a column for each entry, and a sensor for each name, whose probes are just the columns
+// that have its name (R11, R12).
+pub spec fn is_layout_of(list: [u8], layout: Layout) -> Bool {
+  entries = list.parts(',')
+  names = names_in(entries)
+  layout.columns == entries.size
+    and layout.sensors.size == names.size
+    and every i, sensor in layout.sensors {
+      sensor.name is some(name)
+        and name == names[i]
+        and are_columns_named(entries, name, sensor.probes)
+    }
+}
+
+pub spec fn are_columns_named(entries: [List<u8>], name: [u8], probes: [Int]) -> Bool {
+  (every probe in probes { 0 <= probe < entries.size and entries[probe] == name })
+    and every column, entry in entries {
+      if entry == name { probes.has(column) }
+    }
+}
+
+// Without `--sensors` there's one column, which is that of one sensor with no name.
+pub spec fn is_plain(layout: Layout) -> Bool {
+  layout.columns == 1
+    and layout.sensors.size == 1
+    and layout.sensors[0].name is none
+    and layout.sensors[0].probes == [0]
 }
 
 // A line's text, which is what's left once one CR at its end is dropped.
