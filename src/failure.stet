@@ -8,7 +8,7 @@ pub type Failure =
   | malformed(line_number: Int)
   | range(line_number: Int)
   | order(line_number: Int)
-  | empty
+  | empty(sensor_name: Text?)
   | unwritable
 
 // What follows `error: `.
@@ -21,7 +21,8 @@ pub fn Failure.message(self) -> Text {
     :malformed(line_number) => "malformed {line_number}"
     :range(line_number) => "range {line_number}"
     :order(line_number) => "order {line_number}"
-    :empty => "empty"
+    :empty(none) => "empty"
+    :empty(some(name)) => "empty {name}"
     :unwritable => "unwritable"
   }
 }

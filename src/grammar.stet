@@ -103,24 +103,50 @@ pub spec fn text_of(line: [u8]) -> [u8] {
 
 pub spec fn is_ignored(text: [u8]) -> Bool { text.size == 0 or text[0] == '#' }
 
-// `MINUTE,TEMPERATURE`, where the temperature may be empty.
-pub spec fn is_well_formed(text: [u8]) -> Bool {
-  text.cut(',') is (minute, some(temperature))
+// The fields that follow the minute.
+pub spec fn fields_in(text: [u8]) -> List<List<u8>> { (text.cut(',').1 else []).parts(',') }
+
+pub spec fn is_field(field: [u8]) -> Bool { field.size == 0 or is_temperature(field) }
+
+// MINUTE and then a temperature for each column, each after a comma. Any of those may be empty.
+pub spec fn is_well_formed(text: [u8], columns: Int) -> Bool {
+  text.cut(',') is (minute, some(_))
     and is_whole(minute, 7)
-    and (temperature.size == 0 or is_temperature(temperature))
+    and fields_in(text).size == columns
+    and every field in fields_in(text) { is_field(field) }
 }
 
 pub spec fn minute_in(text: [u8]) -> Int { whole(text.cut(',').0) }
 
-// It's none for a missed reading.
-pub spec fn temperature_in(text: [u8]) -> Int? {
-  field = text.cut(',').1 else []
+// It's none for an empty field.
+pub spec fn temperature_at(text: [u8], column: Int) -> Int? {
+  field = fields_in(text).get(column) else return none
   if field.size == 0 { none } else { hundredths(field) }
 }
 
+// The temperature of the sensor that has these probes. It's none for a missed reading.
+pub spec fn temperature_in(text: [u8], probes: [Int]) -> Int? {
+  // R12: it's the coldest of the sensor's fields that aren't empty.
+  claim if result is some(coldest) {
+    any probe in probes { temperature_at(text, probe) == coldest }
+  }
+
+  claim every probe in probes {
+    if temperature_at(text, probe) is some(one) { result is some(coldest) and coldest <= one }
+  }
+
+  probe = probes.last() else return none
+  earlier = temperature_in(text, probes[..probes.size - 1])
+  last = temperature_at(text, probe) else return earlier
+  if earlier is some(coldest) and coldest < last { coldest } else { last }
+}
+
+pub spec fn is_field_in_range(field: [u8]) -> Bool {
+  field.size == 0 or -5000 <= hundredths(field) <= 12_000
+}
+
 pub spec fn is_in_range(text: [u8]) -> Bool {
-  minute_in(text) <= 1_000_000
-    and if temperature_in(text) is some(temperature) { -5000 <= temperature <= 12_000 }
+  minute_in(text) <= 1_000_000 and every field in fields_in(text) { is_field_in_range(field) }
 }
 
 // The lines that an LF has ended.
@@ -147,17 +173,17 @@ pub spec fn latest_minute(lines: [List<u8>]) -> Int? {
 pub type Fault = malformed | range | order
 
 // What's wrong with the line that comes after `earlier`: its form, then its range, then its order.
-pub spec fn fault_of(earlier: [List<u8>], line: [u8]) -> Fault? {
+pub spec fn fault_of(earlier: [List<u8>], line: [u8], columns: Int) -> Fault? {
   text = text_of(line)
   if is_ignored(text) { return none }
-  if not is_well_formed(text) { return :malformed }
+  if not is_well_formed(text, columns) { return :malformed }
   if not is_in_range(text) { return :range }
   if latest_minute(earlier) is some(latest) and minute_in(text) <= latest { return :order }
   none
 }
 
 // The fault that's nearest the top, and its line's number, counting every line from 1.
-pub spec fn first_fault(lines: [List<u8>]) -> (Fault, Int)? {
+pub spec fn first_fault(lines: [List<u8>], columns: Int) -> (Fault, Int)? {
   // Without a fault, minutes rise, so no line is dated after the last.
   claim if result is none {
     every one in lines {
@@ -168,32 +194,32 @@ pub spec fn first_fault(lines: [List<u8>]) -> (Fault, Int)? {
 
   line = lines.last() else return none
   earlier = lines[..lines.size - 1]
-  if first_fault(earlier) is some(found) { return found }
-  if fault_of(earlier, line) is some(fault) { (fault, lines.size) } else { none }
+  if first_fault(earlier, columns) is some(found) { return found }
+  if fault_of(earlier, line, columns) is some(fault) { (fault, lines.size) } else { none }
 }
 
-// The minute and temperature of each line that's neither ignored nor a missed reading, in order
-// (R2).
-pub spec fn readings_in(lines: [List<u8>]) -> List<(Int, Int)> {
+// The minute and temperature of each line that's neither ignored nor a missed reading for the
+// sensor that has these probes, in order (R2).
+pub spec fn readings_in(lines: [List<u8>], probes: [Int]) -> List<(Int, Int)> {
   line = lines.last() else return []
   text = text_of(line)
-  earlier = readings_in(lines[..lines.size - 1])
+  earlier = readings_in(lines[..lines.size - 1], probes)
   if is_ignored(text) { return earlier }
-  temperature = temperature_in(text) else return earlier
+  temperature = temperature_in(text, probes) else return earlier
   earlier + [(minute_in(text), temperature)]
 }
 
-// These are the lines' readings, with none lost, added, changed or moved.
-pub spec fn are_readings_in(lines: [List<u8>], readings: [Reading]) -> Bool {
-  expected = readings_in(lines)
+// These are that sensor's readings, with none lost, added, changed or moved.
+pub spec fn are_readings_in(lines: [List<u8>], probes: [Int], readings: [Reading]) -> Bool {
+  expected = readings_in(lines, probes)
   readings.size == expected.size and every i, reading in readings {
     reading.minute == expected[i].0 and reading.temperature == expected[i].1
   }
 }
 
 // `failure` names the lines' first fault and its line.
-pub spec fn is_first_fault(lines: [List<u8>], failure: Failure) -> Bool {
-  (fault, line_number) = first_fault(lines) else return false
+pub spec fn is_first_fault(lines: [List<u8>], columns: Int, failure: Failure) -> Bool {
+  (fault, line_number) = first_fault(lines, columns) else return false
   match fault {
     :malformed => failure is :malformed(reported) and reported == line_number
     :range => failure is :range(reported) and reported == line_number
@@ -201,33 +227,44 @@ pub spec fn is_first_fault(lines: [List<u8>], failure: Failure) -> Bool {
   }
 }
 
-// The log is valid, and has these readings and this last minute.
-pub spec fn reads_as(log: [u8], parsed: Log) -> Bool {
+// The log is valid, and `parsed` has each sensor's readings, and the log's last minute.
+pub spec fn reads_as(log: [u8], layout: Layout, parsed: [Log]) -> Bool {
   lines = ended_lines(log)
-  first_fault(lines) is none
+  first_fault(lines, layout.columns) is none
     and not is_unfinished(log)
-    and are_readings_in(lines, parsed.readings)
-    and latest_minute(lines) == parsed.last_minute
+    and parsed.size == layout.sensors.size
+    and every i, sensor in layout.sensors {
+      are_readings_in(lines, sensor.probes, parsed[i].readings)
+        and latest_minute(lines) == parsed[i].last_minute
+    }
 }
 
 // The log has to be rejected with this failure. An ended line's fault comes first, then
-// `unfinished`, then `empty`.
-pub spec fn fails_as(log: [u8], failure: Failure) -> Bool {
+// `unfinished`, then `empty` for the first sensor that has no readings.
+pub spec fn fails_as(log: [u8], layout: Layout, failure: Failure) -> Bool {
   lines = ended_lines(log)
-  if first_fault(lines) is not none { return is_first_fault(lines, failure) }
+  if first_fault(lines, layout.columns) is not none {
+    return is_first_fault(lines, layout.columns, failure)
+  }
+
   if is_unfinished(log) {
     return failure is :unfinished(reported) and reported == lines.size + 1
   }
 
-  failure is :empty and readings_in(lines).size == 0
+  failure is :empty(name) and any i, sensor in layout.sensors {
+    name == sensor.name
+      and readings_in(lines, sensor.probes).size == 0
+      and every before in 0..i { readings_in(lines, layout.sensors[before].probes).size > 0 }
+  }
 }
 
-// Some line of the log is dated more than `max_gap` minutes after all of its real readings.
-pub spec fn shows_dead_sensor(log: [u8], max_gap: Int) -> Bool {
+// Some line of the log is dated more than `max_gap` minutes after all of a sensor's real readings.
+pub spec fn shows_dead_sensor(log: [u8], probes: [Int], max_gap: Int) -> Bool {
   lines = ended_lines(log)
   any line in lines {
-    not is_ignored(text_of(line))
-      and every reading in readings_in(lines) { minute_in(text_of(line)) - reading.0 > max_gap }
+    not is_ignored(text_of(line)) and every reading in readings_in(lines, probes) {
+      minute_in(text_of(line)) - reading.0 > max_gap
+    }
   }
 }
 

@@ -7,8 +7,10 @@ import io
 import system
 import ./failure { Failure }
 import ./grammar
+import ./layout { Layout }
 import ./maturity { Assessment, Log, units_per_degree_hour }
 import ./options
+import ./pour { Verdict }
 import ./sensor_log { Parser }
 
 const units_per_tenth = units_per_degree_hour / 10
@@ -29,16 +31,17 @@ spec fn has_file_changed() -> Bool {
 }
 
 // One pass over the input, from its start to its end.
-fn parse_pass(take input: io.Reader) -> Parser {
+fn parse_pass(take input: io.Reader, layout: Layout) -> Parser {
   proved require input.position() == 0 and input.end == system.no_limit
   claim never uses files except [files.read]
   claim never uses Stdin except [io.Reader.fill]
   claim fails == io.Reader.fill failed _
+  claim if succeeds { result.layout == layout }
   claim every log: List<u8> {
     if succeeds and io.holds((old input).name, log) { result.fed == log }
   }
 
-  var parser = Parser.new()
+  var parser = Parser.new(layout)
   while input.fill(1) > 0 {
     invariant every log: List<u8> {
       if io.holds(input.name, log) {
@@ -55,15 +58,19 @@ fn parse_pass(take input: io.Reader) -> Parser {
 
 // A pass during which the file changed may have joined two logs, so it's never used. A file that
 // has grown is read again, since its logger may just have added a line.
-fn parse_file(file: io.File) -> Parser {
+fn parse_file(file: io.File, layout: Layout) -> Parser {
   claim parse_pass.calls.size <= 1 or has_file_changed()
-  claim if succeeds { last parse_pass(_) returned pass and pass.fed == result.fed }
+  claim if succeeds {
+    last parse_pass(_, _) returned pass and pass.fed == result.fed
+  }
+
+  claim if succeeds { result.layout == layout }
   claim if has_input_failed() { fails }
   claim if fails { has_input_failed() or has_file_changed() }
 
   for _ in 0..max_passes {
     at_start = file.stat()
-    parser = parse_pass(file.reader())
+    parser = parse_pass(file.reader(), layout)
     if at_start.kind is not :file { return parser }  // A pipe or a device can't be read again.
 
     at_end = file.stat()
@@ -74,7 +81,8 @@ fn parse_file(file: io.File) -> Parser {
   fail file.error(:changed)
 }
 
-fn read_log(path: Path?) -> Log {
+// Returns a log for each of the layout's sensors.
+fn read_log(path: Path?, layout: Layout) -> List<Log> {
   // It reads FILE, or else standard input, and only reads it again if it has changed.
   claim never uses files except [io.open, io.File.stat, io.File.reader, parse_pass]
   claim never uses Stdin except [io.open_stdin, io.stdin, parse_pass]
@@ -88,14 +96,14 @@ fn read_log(path: Path?) -> Log {
 
   // Any other answer is the spec's, for all that the last pass read.
   claim if not fails Failure.unreadable {
-    last parse_pass(_) returned pass
-      and (if succeeds { grammar.reads_as(pass.fed, result) })
-      and if fails failure { grammar.fails_as(pass.fed, failure) }
+    last parse_pass(_, _) returned pass
+      and (if succeeds { grammar.reads_as(pass.fed, layout, result) })
+      and if fails failure { grammar.fails_as(pass.fed, layout, failure) }
   }
 
   parser = {
     opened = if path is some(named) { some(io.open(named)) } else { io.open_stdin() }
-    if opened is some(file) { parse_file(file) } else { parse_pass(io.stdin()) }
+    if opened is some(file) { parse_file(file, layout) } else { parse_pass(io.stdin(), layout) }
   } catch _ {
     fail Failure.unreadable
   }
@@ -127,32 +135,37 @@ fn report(assessment: Assessment) -> Text {
   "status {status}\nmaturity {maturity_text(assessment.maturity)}\n{detail}\n"
 }
 
-// `assessment` is what `assess` gives for the command line's settings, and the log that it names.
-spec fn is_verdict(assessment: Assessment) -> Bool {
+// `verdict` is what `pour.assess` gives for the command line's settings, and the log that it names.
+spec fn is_verdict(verdict: Verdict) -> Bool {
   any options.parse(arguments) returned given {
     (any Env.args() returned real { identical(arguments, real) })
-      and any read_log(file) returned log {
+      and any read_log(file, layout) returned logs {
         identical(file, given.file)
-          and assessment == maturity.assess(
-            given.target, given.datum, given.max_gap, log.readings, log.last_minute,
-          )
+          and layout == given.layout
+          and logs.size > 0
+          and verdict == pour.assess(given.target, given.datum, given.max_gap, logs)
       }
   }
 }
 
-fn run() -> Assessment {
+fn run() -> Verdict {
   // It prints the verdict on the log, and nothing else.
   claim read_log.calls.size <= 1
   claim if succeeds { is_verdict(result) }
   claim if succeeds {
-    io.printed() is some(output) and grammar.is_report_of(result, output)
+    io.printed() is some(output) and grammar.is_report_of(result.overall, output)
   }
 
   // The harm: nobody is told to wait for a sensor that the log shows to be dead.
-  claim if succeeds and result.status is :pending(_) {
+  claim if succeeds {
     last options.parse(_) returned given
-      and last parse_pass(_) returned pass
-      and not grammar.shows_dead_sensor(pass.fed, given.max_gap)
+      and last parse_pass(_, _) returned pass
+      and result.sensors.size == given.layout.sensors.size
+      and every i, sensor in given.layout.sensors {
+        if result.sensors[i].status is :pending(_) {
+          not grammar.shows_dead_sensor(pass.fed, sensor.probes, given.max_gap)
+        }
+      }
   }
 
   // It fails only for one of these causes, and prints nothing for either of the first two.
@@ -167,11 +180,10 @@ fn run() -> Assessment {
   claim if succeeds { io.write_stdout never failed }
 
   given = options.parse(Env.args())
-  log = read_log(given.file)
-  assessment =
-    maturity.assess(given.target, given.datum, given.max_gap, log.readings, log.last_minute)
-  io.write_stdout(report(assessment)) catch _ { fail Failure.unwritable }
-  assessment
+  logs = read_log(given.file, given.layout)
+  verdict = pour.assess(given.target, given.datum, given.max_gap, logs)
+  io.write_stdout(report(verdict.overall)) catch _ { fail Failure.unwritable }
+  verdict
 }
 
 // The list of ports is the spec's Reach: no clock, network, randomness or environment variables.
@@ -183,14 +195,14 @@ fn main() -> u8 uses Env.args, files.read, Stdin, Stdout.write_unbuffered, Stder
   claim never uses Stdin except [read_log]
 
   claim if run failed _ { result == 2 }
-  claim every run() returned assessment { result == grammar.exit_code_of(assessment) }
+  claim every run() returned verdict { result == grammar.exit_code_of(verdict.overall) }
 
-  assessment = run() catch fault {
+  verdict = run() catch fault {
     io.print_error("error: {fault.message()}")
     return 2
   }
 
-  match assessment.status {
+  match verdict.overall.status {
     :certified(_) => 0
     :pending(_) => 1
     :refused(_, _) => {

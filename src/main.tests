@@ -443,9 +443,9 @@ test "later readings don't change a certificate (P5)" (job: Job, later: List<Lin
 type Filler = empty_line | comment(List<u8>)
 
 // What to put before a line, and how to end it.
-data Layout { fillers: List<Filler>, is_crlf: Bool }
+data Spacing { fillers: List<Filler>, is_crlf: Bool }
 
-fn Layout.around(self, line: Str) -> List<u8> {
+fn Spacing.around(self, line: Str) -> List<u8> {
   ending = if @is_crlf { "\r\n" } else { "\n" }
   var bytes = List<u8>()
   for filler in @fillers {
@@ -461,13 +461,13 @@ fn Layout.around(self, line: Str) -> List<u8> {
 
 test "comments, empty lines and CRLF don't change the output (P6)" (
   job: Job,
-  first: Layout,
-  others: List<Layout>,
+  first: Spacing,
+  others: List<Spacing>,
 ) with scenarios {
   lines = written(job.lines)
-  layouts = [first] + others
+  spacings = [first] + others
   var padded = List<u8>()
-  for i, line in lines + [""] { padded.append(layouts[i % layouts.size].around(line)) }
+  for i, line in lines + [""] { padded.append(spacings[i % spacings.size].around(line)) }
   with_tool(() => { expect job.run_on(padded) == job.run_on(log_of(lines)) })
 }
 

@@ -3,10 +3,11 @@
 import system { Setting }
 import ./failure { Failure }
 import ./grammar
+import ./layout { Layout }
 import ./maturity { Datum, MaxGap, Target, units_per_degree_hour }
 import ./numbers
 
-pub data Options { target: Target, datum: Datum, max_gap: MaxGap, file: Path? }
+pub data Options { target: Target, datum: Datum, max_gap: MaxGap, layout: Layout, file: Path? }
 
 // The argument that follows `name` is one for which `is_it` holds.
 spec fn is_given(arguments: [Setting], name: Str, is_it: fn([u8]) -> Bool) -> Bool {
@@ -56,6 +57,7 @@ pub fn parse(arguments: [Setting]) -> Options {
     target: target else fail Failure.missing_option,
     datum: datum else fail Failure.missing_option,
     max_gap: max_gap else fail Failure.missing_option,
+    layout: Layout.plain(),
     file,
   }
 }

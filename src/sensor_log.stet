@@ -1,50 +1,52 @@
-// Checks a temperature log, a piece at a time, and collects its readings. Minutes have to rise and
-// are limited, so its memory is bounded however long the log or any line in it is.
+// Checks a temperature log, a piece at a time, and collects each sensor's readings. Minutes have to
+// rise and are limited, so its memory is bounded however long the log or any line in it is.
 import ./failure { Failure }
 import ./grammar { ended_lines, open_line }
+import ./layout { Column, ColumnCount, Layout, max_columns }
 import ./maturity { Log, Minute, Reading, Temperature }
 import ./numbers
 
 // One byte more than any reading takes. That much of a longer line is still either a comment or
 // faulty, as the whole line is, so the rest needn't be kept.
-const max_kept_bytes = "0000000,-000.00\r".size + 1
+const max_kept_bytes = "0000000\r".size + max_columns * ",-000.00".size + 1
+
+// A line's temperatures, by column. It's none for an empty field, and past the last.
+type Row = [Temperature?; max_columns]
 
 pub type Parser {
-  readings: List<Reading> = [],
+  pub readonly layout: Layout,
+  readings: List<List<Reading>>,  // A list for each of the layout's sensors.
   latest_minute: Minute? = none,  // A missed reading counts here too (R9).
   line: List<u8> = [],            // The start of the line that hasn't ended yet.
   line_number: Int = 1,
   first_fault: Failure? = none,
   pub readonly fed: ProofOnly<List<u8>> = proof_only([]),  // All of the log so far.
 }
-  claim every i in 1..@readings.size { @readings[i - 1].minute < @readings[i].minute }
-  claim if @readings.last() is some(last) {
-    @latest_minute is some(latest) and last.minute <= latest
-  }
-
+  claim @readings.size == @layout.sensors.size
+  claim every readings in @readings { rise_to(readings, @latest_minute) }
   claim @line.size <= max_kept_bytes
 
   // It holds what the spec says of the lines that have ended, however they were cut into pieces.
   claim if @first_fault is some(fault) {
-    grammar.is_first_fault(ended_lines(@fed), fault)
+    grammar.is_first_fault(ended_lines(@fed), @layout.columns, fault)
   } else {
-    grammar.first_fault(ended_lines(@fed)) is none
-      and grammar.are_readings_in(ended_lines(@fed), @readings)
+    grammar.first_fault(ended_lines(@fed), @layout.columns) is none
+      and are_each_sensors(ended_lines(@fed), @layout, @readings)
       and @latest_minute == grammar.latest_minute(ended_lines(@fed))
       and @line_number == ended_lines(@fed).size + 1
       and @line == kept_part(open_line(@fed))
   }
 
-pub fn Parser.new() -> Parser {
-  claim result.fed == []
+pub fn Parser.new(layout: Layout) -> Parser {
+  claim result.fed == [] and result.layout == layout
 
-  Parser {}
+  Parser { layout, readings: List.filled(layout.sensors.size, List<Reading>()) }
 }
 
 // Takes the log's next bytes, which may end anywhere in a line. A fault is held for `finish`, since
 // input that turns out to be unreadable has to be reported first.
 pub fn Parser.feed(edit self, bytes: [u8]) {
-  claim @fed == old @fed + bytes
+  claim @fed == old @fed + bytes and @layout == old @layout
 
   var rest = bytes
   while not rest.is_empty() {
@@ -61,24 +63,30 @@ pub fn Parser.feed(edit self, bytes: [u8]) {
   }
 }
 
-// Ends the log and returns it, or fails with its first fault.
-pub fn Parser.finish(take self) -> Log {
-  claim if succeeds { grammar.reads_as(old @fed, result) }
-  claim if fails failure { grammar.fails_as(old @fed, failure) }
+// Ends the log and returns each sensor's part of it, or fails with its first fault.
+pub fn Parser.finish(take self) -> List<Log> {
+  claim if succeeds { grammar.reads_as(old @fed, old @layout, result) }
+  claim if fails failure { grammar.fails_as(old @fed, old @layout, failure) }
 
   if @first_fault is some(fault) { fail fault }
 
   // The part that was kept shows whether the last line is ignored.
-  proof kept_part_is_enough(open_line(@fed))
+  proof kept_part_is_enough(open_line(@fed), @layout.columns)
 
   // Only its LF shows that a reading is whole: `60,-1` may be the start of `60,-15`.
   if text_unless_ignored(@line) is not none { fail Failure.unfinished(@line_number) }
 
-  last_minute = @latest_minute else fail Failure.empty
-  if @readings.is_empty() { fail Failure.empty }
+  Parser { layout, readings: by_sensor, latest_minute, .. } = take self
+  var logs = List<Log>()
+  for i, readings in take by_sensor {
+    if readings.is_empty() { fail Failure.empty(layout.sensors[i].name) }
+    last_minute = latest_minute else panic("a reading has a minute")
 
-  // allow(slow-guard): it's one pass over the readings, once in a run.
-  Log { readings: @readings, last_minute }
+    // allow(slow-guard): it's one pass over the readings, once in a run.
+    logs.push(Log { readings, last_minute })
+  }
+
+  logs
 }
 
 fn Parser.extend_line(edit self, piece: [u8]) {
@@ -97,10 +105,10 @@ fn Parser.end_line(edit self) {
   proof line_ends(@fed)
 
   // The part of it that was kept can stand for it.
-  proof kept_part_is_enough(open_line(@fed))
+  proof kept_part_is_enough(open_line(@fed), @layout.columns)
   @fed = proof_only(@fed + ['\n'])
   if @first_fault is not none { return }
-  accept_line(@line, @line_number, edit @latest_minute, edit @readings) catch fault {
+  accept_line(@line, @layout, @line_number, edit @latest_minute, edit @readings) catch fault {
     @first_fault = fault
   }
 
@@ -111,15 +119,20 @@ fn Parser.end_line(edit self) {
 // This takes fields and not the Parser, whose claims don't hold halfway through a line.
 fn accept_line(
   kept: [u8],
+  layout: Layout,
   line_number: Int,
   edit latest_minute: Minute?,
-  edit readings: List<Reading>,
+  edit readings: List<List<Reading>>,
 ) {
   line = text_unless_ignored(kept) else return
-  (minute, measured) = parse_line(line, line_number)
+  (minute, row) = parse_line(line, layout.columns, line_number)
   if latest_minute is some(latest) and minute <= latest { fail Failure.order(line_number) }
   latest_minute = minute
-  if measured is some(temperature) { readings.push(Reading { minute, temperature }) }
+  for i, sensor in layout.sensors {
+    if coldest_of(row, sensor.probes) is some(temperature) {
+      readings[i].push(Reading { minute, temperature })
+    }
+  }
 }
 
 // The line without one CR at its end, or none if it's then empty or a comment.
@@ -128,24 +141,61 @@ fn text_unless_ignored(line: [u8]) -> [u8]? {
   if text.is_empty() or text.starts_with("#") { none } else { text }
 }
 
-// Reads `MINUTE,TEMPERATURE`. The form of both fields is checked before the range of either.
-fn parse_line(line: [u8], line_number: Int) -> (Minute, Temperature?) {
-  claim if not grammar.is_well_formed(line) {
+// Reads MINUTE and a field for each column. The form of them all is checked before any range.
+fn parse_line(line: [u8], columns: ColumnCount, line_number: Int) -> (Minute, Row) {
+  claim if not grammar.is_well_formed(line, columns) {
     fails Failure.malformed(line_number)
   } else if not grammar.is_in_range(line) {
     fails Failure.range(line_number)
   } else {
-    succeeds and result.0 == grammar.minute_in(line) and result.1 == grammar.temperature_in(line)
+    succeeds and result.0 == grammar.minute_in(line) and is_row_of(line, result.1)
   }
 
-  (minute_field, some(temperature_field)) = line.cut(',') else fail Failure.malformed(line_number)
+  (minute_field, some(fields)) = line.cut(',') else fail Failure.malformed(line_number)
   number = numbers.parse_whole(minute_field, 7) else fail Failure.malformed(line_number)
-  hundredths = numbers.parse_hundredths(temperature_field)
-  if hundredths is none and not temperature_field.is_empty() { fail Failure.malformed(line_number) }
 
-  minute = Minute.of(number) else fail Failure.range(line_number)
-  measured = hundredths else return (minute, none)
-  (minute, Temperature.of(measured) else fail Failure.range(line_number))
+  var row: Row = [none; max_columns], column = 0, are_in_range = true
+  for field in fields.split(',') {
+    if column == columns { fail Failure.malformed(line_number) }
+    if not field.is_empty() {
+      hundredths = numbers.parse_hundredths(field) else fail Failure.malformed(line_number)
+      row[column] = Temperature.of(hundredths)
+      if row[column] is none { are_in_range = false }
+    }
+
+    column += 1
+  }
+
+  if column < columns { fail Failure.malformed(line_number) }
+  if not are_in_range { fail Failure.range(line_number) }
+  (Minute.of(number) else fail Failure.range(line_number), row)
+}
+
+// A sensor's temperature is the coldest that any of its probes gave (R12).
+fn coldest_of(row: Row, probes: [Column]) -> Temperature? {
+  var coldest: Temperature? = none
+  for probe in probes {
+    temperature = row[probe] else continue
+    coldest = min(coldest else temperature, temperature)
+  }
+
+  coldest
+}
+
+spec fn is_row_of(line: [u8], row: Row) -> Bool {
+  every column in 0..max_columns { row[column] == grammar.temperature_at(line, column) }
+}
+
+// The minutes rise, and none is after `latest_minute`.
+spec fn rise_to(readings: [Reading], latest_minute: Int?) -> Bool {
+  (every i in 1..readings.size { readings[i - 1].minute < readings[i].minute })
+    and if readings.last() is some(last) { latest_minute is some(latest) and last.minute <= latest }
+}
+
+spec fn are_each_sensors(lines: [List<u8>], layout: Layout, readings: [List<Reading>]) -> Bool {
+  readings.size == layout.sensors.size and every i, sensor in layout.sensors {
+    grammar.are_readings_in(lines, sensor.probes, readings[i])
+  }
 }
 
 spec fn kept_part(line: [u8]) -> [u8] { line[..min(line.size, max_kept_bytes)] }
@@ -170,9 +220,10 @@ proof fn line_extends(log: [u8], piece: [u8]) {
 }
 
 // A line that's cut short means what the whole line does.
-proof fn kept_part_is_enough(line: [u8]) {
+proof fn kept_part_is_enough(line: [u8], columns: ColumnCount) {
   spec whole = grammar.text_of(line)
   spec kept = grammar.text_of(kept_part(line))
   claim grammar.is_ignored(kept) == grammar.is_ignored(whole)
-  claim kept == whole or not (grammar.is_well_formed(kept) or grammar.is_well_formed(whole))
+  claim kept == whole
+    or not (grammar.is_well_formed(kept, columns) or grammar.is_well_formed(whole, columns))
 }
