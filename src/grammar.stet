@@ -4,6 +4,7 @@
 import ./failure { Failure }
 import ./layout { Layout }
 import ./maturity { Assessment, Log, Reading }
+import ./pour { Verdict }
 
 // 1 to `max_digits` digits.
 pub spec fn is_whole(text: [u8], max_digits: Int) -> Bool {
@@ -72,7 +73,8 @@ pub spec fn names_in(entries: [List<u8>]) -> List<List<u8>> {
 pub spec fn is_layout_of(list: [u8], layout: Layout) -> Bool {
   entries = list.parts(',')
   names = names_in(entries)
-  layout.columns == entries.size
+  is_sensor_list(list)
+    and layout.columns == entries.size
     and layout.sensors.size == names.size
     and every i, sensor in layout.sensors {
       sensor.name is some(name)
@@ -268,17 +270,48 @@ pub spec fn shows_dead_sensor(log: [u8], probes: [Int], max_gap: Int) -> Bool {
   }
 }
 
-// `output` is the three lines for this assessment. A °C·h is 12000 units, and a tenth 1200 (R1).
-pub spec fn is_report_of(assessment: Assessment, output: [u8]) -> Bool {
-  degree_hours = assessment.maturity / 12_000
-  tenth = assessment.maturity % 12_000 / 1200
-  maturity = "maturity {degree_hours}.{tenth}"
-  output == match assessment.status {
+// A °C·h is 12000 units, and a tenth 1200 (R1).
+spec fn degree_hours(units: Int) -> Text { "{units / 12_000}.{units % 12_000 / 1200}" }
+
+pub spec fn three_lines(assessment: Assessment) -> [u8] {
+  maturity = "maturity {degree_hours(assessment.maturity)}"
+  match assessment.status {
     :certified(strike) => "status certified\n{maturity}\nstrike {strike}\n"
     :pending(some(estimate)) => "status pending\n{maturity}\nestimate {estimate}\n"
     :pending(none) => "status pending\n{maturity}\nestimate none\n"
     :refused(start, end) => "status refused\n{maturity}\ngap {start} {end}\n"
   }
+}
+
+pub spec fn sensor_line(name: Str, assessment: Assessment) -> [u8] {
+  maturity = degree_hours(assessment.maturity)
+  match assessment.status {
+    :certified(strike) => "sensor {name} certified {maturity} strike {strike}\n"
+    :pending(some(estimate)) => "sensor {name} pending {maturity} estimate {estimate}\n"
+    :pending(none) => "sensor {name} pending {maturity} estimate none\n"
+    :refused(start, end) => "sensor {name} refused {maturity} gap {start} {end}\n"
+  }
+}
+
+// The lines of the first n sensors.
+pub spec fn sensor_lines(layout: Layout, verdict: Verdict, n: Int) -> [u8] {
+  require n <= layout.sensors.size, n <= verdict.sensors.size
+  decreases n
+
+  if n <= 0 { return [] }
+  earlier = sensor_lines(layout, verdict, n - 1)
+  name = layout.sensors[n - 1].name else return earlier
+  earlier + sensor_line(name, verdict.sensors[n - 1])
+}
+
+// `output` is the pour's three lines. If its sensors have names, `governs` and their lines follow.
+pub spec fn is_report_of(layout: Layout, verdict: Verdict, output: [u8]) -> Bool {
+  if verdict.sensors.size != layout.sensors.size { return false }
+  name = layout.sensors[verdict.governing].name else return output == three_lines(verdict.overall)
+  output
+    == three_lines(verdict.overall)
+      + "governs {name}\n"
+      + sensor_lines(layout, verdict, layout.sensors.size)
 }
 
 // The units that someone would take a printed maturity, such as `20.5`, to stand for.

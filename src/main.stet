@@ -1,4 +1,4 @@
-// strike --target N --datum D --max-gap G [FILE]
+// strike --target N --datum D --max-gap G [--sensors LIST] [FILE]
 //
 // Reads a log of concrete temperatures, and says when the formwork may be struck.
 must only panic explicitly
@@ -8,7 +8,7 @@ import system
 import ./failure { Failure }
 import ./grammar
 import ./layout { Layout }
-import ./maturity { Assessment, Log, units_per_degree_hour }
+import ./maturity { Assessment, Log, Status, units_per_degree_hour }
 import ./options
 import ./pour { Verdict }
 import ./sensor_log { Parser }
@@ -121,18 +121,43 @@ fn maturity_text(units: Size) -> Text {
   "{tenths / 10}.{tenths % 10}"
 }
 
-// The three lines of output.
-fn report(assessment: Assessment) -> Text {
-  claim grammar.is_report_of(assessment, result)
-
-  (status, detail) = match assessment.status {
+// A status's word, and the text of its third line.
+fn status_words(status: Status) -> (Str, Text) {
+  match status {
     :certified(strike) => ("certified", "strike {strike}")
     :pending(some(estimate)) => ("pending", "estimate {estimate}")
     :pending(none) => ("pending", "estimate none")
     :refused(start, end) => ("refused", "gap {start} {end}")
   }
+}
 
+fn three_lines(assessment: Assessment) -> Text {
+  claim result == grammar.three_lines(assessment)
+
+  (status, detail) = status_words(assessment.status)
   "status {status}\nmaturity {maturity_text(assessment.maturity)}\n{detail}\n"
+}
+
+fn sensor_line(name: Str, assessment: Assessment) -> Text {
+  claim result == grammar.sensor_line(name, assessment)
+
+  (status, detail) = status_words(assessment.status)
+  "sensor {name} {status} {maturity_text(assessment.maturity)} {detail}\n"
+}
+
+// All of the output. A plain log's sensor has no name, so it only gets the three lines.
+fn report(layout: Layout, verdict: Verdict) -> Text {
+  require verdict.sensors.size == layout.sensors.size
+  claim grammar.is_report_of(layout, verdict, result)
+
+  var output = three_lines(verdict.overall)
+  governing = layout.sensors[verdict.governing].name else return output
+  output.add("governs {governing}\n")
+  for i, sensor in layout.sensors {
+    if sensor.name is some(name) { output.add(sensor_line(name, verdict.sensors[i])) }
+  }
+
+  output
 }
 
 // `verdict` is what `pour.assess` gives for the command line's settings, and the log that it names.
@@ -153,7 +178,9 @@ fn run() -> Verdict {
   claim read_log.calls.size <= 1
   claim if succeeds { is_verdict(result) }
   claim if succeeds {
-    io.printed() is some(output) and grammar.is_report_of(result.overall, output)
+    last options.parse(_) returned given
+      and io.printed() is some(output)
+      and grammar.is_report_of(given.layout, result, output)
   }
 
   // The harm: nobody is told to wait for a sensor that the log shows to be dead.
@@ -182,7 +209,7 @@ fn run() -> Verdict {
   given = options.parse(Env.args())
   logs = read_log(given.file, given.layout)
   verdict = pour.assess(given.target, given.datum, given.max_gap, logs)
-  io.write_stdout(report(verdict.overall)) catch _ { fail Failure.unwritable }
+  io.write_stdout(report(given.layout, verdict)) catch _ { fail Failure.unwritable }
   verdict
 }
 

@@ -4,7 +4,7 @@ import random
 import shlex
 import system { FakeDisk, FakeEnv, FakeStdin, FakeStdout, FsError, OpenFile }
 import server/scenarios { CommandResult, run_command, write_file }
-import ./model { Entry, Settings, certified, failed, pending, refused }
+import ./model { Entry, Settings, certified, failed, governed, pending, refused }
 import ./samples { log_of }
 
 fn with_tool(scene: fn()) { scenarios.run(main, autostart: false, scene) }
@@ -125,6 +125,93 @@ test "the arguments are checked before the file, and a file replaces standard in
     expect run_command("absent --target 0") == failed("bad-option")
     expect run_command("absent --target 30") == failed("missing-option")
     expect run_command("{usual} {each("absent", "-", "''", ".")}", "0,20\n") == failed("unreadable")
+  })
+}
+
+test "the latest strike minute governs a pour, and a sensor may die once it's certified"
+    with scenarios {
+  log = "0,30,10,10\n60,30,10,10\n120,5,40,40\n180,,40,40\n240,,40,\n"
+  with_tool(() => {
+    expect run_command("{usual} --sensors edge,core,top", log)
+      == governed(certified("30.0", 108), "core", [
+        "edge certified 30.0 strike 60",
+        "core certified 30.0 strike 108",
+        "top certified 30.0 strike 108",
+      ])
+  })
+}
+
+test "the latest estimate governs a pending pour" with scenarios {
+  with_tool(() => {
+    expect run_command("{usual} --sensors a,b,c", "0,20,25,-1\n60,20,-5,-2\n")
+      == governed(pending("10.0", "none"), "b", [
+        "a pending 20.0 estimate 90",
+        "b pending 10.0 estimate none",
+        "c pending 0.0 estimate none",
+      ])
+  })
+}
+
+test "the earliest gap governs a refused pour" with scenarios {
+  log = "0,20,20,20\n60,20,20,\n120,20,,20\n180,20,,20\n"
+  with_tool(() => {
+    expect run_command("--target 100 --datum 0 --max-gap 60 --sensors top,mid,base", log)
+      == governed(refused("0.0", 0, 120), "base", [
+        "top pending 60.0 estimate 300",
+        "mid refused 20.0 gap 60 180",
+        "base refused 0.0 gap 0 120",
+      ])
+  })
+}
+
+test "a backup probe covers a dropout, and the air counts for nothing" with scenarios {
+  with_tool(() => {
+    write_file("pour.txt", "# probe, air, backup\r\n0,22,-8,20\r\n60,,-9,24\r\n120,18,,\r\n")
+    expect run_command("{usual} --sensors north-edge,-,north-edge pour.txt")
+      == governed(certified("30.0", 83), "north-edge", ["north-edge certified 30.0 strike 83"])
+  })
+}
+
+test "a pour's estimate is no earlier than a certified sensor's strike minute" with scenarios {
+  with_tool(() => {
+    expect run_command("{usual} --sensors a,b", "0,20,16\n60,20,16\n120,,16\n")
+      == governed(pending("20.0", "113"), "a", [
+        "a pending 20.0 estimate 90",
+        "b certified 30.1 strike 113",
+      ])
+  })
+}
+
+test "a dead sensor refuses a pour only if it's short of the target" with scenarios {
+  log = "0,20,5\n60,20,5\n120,,5\n180,,5\n"
+  with_tool(() => {
+    expect run_command("{usual} --sensors a,b", log) == governed(refused("20.0", 60, 180), "a", [
+      "a refused 20.0 gap 60 180",
+      "b pending 15.0 estimate 360",
+    ])
+    expect run_command("--target 20 --datum 0 --max-gap 60 --sensors a,b", log)
+      == governed(pending("15.0", "240"), "b", [
+        "a certified 20.0 strike 60",
+        "b pending 15.0 estimate 240",
+      ])
+  })
+}
+
+test "the given pours that fail" with scenarios {
+  arguments = "--target 10 --datum 0 --max-gap 60 --sensors"
+  with_tool(() => {
+    expect run_command("{arguments} a,b", "0,20,20\n60,20,20\n120,121\n") == failed("malformed 3")
+    expect run_command("{arguments} a,-", "0,20,5\n60,20,5\n30,20,-51\n") == failed("range 3")
+    expect run_command("{arguments} core,-,edge,top,core", "0,,,,,20\n60,20,,,,\n")
+      == failed("empty edge")
+  })
+}
+
+test "one name gets the longer form, and several columns need the option" with scenarios {
+  with_tool(() => {
+    expect run_command("{usual} --sensors a", "0,20\n")
+      == governed(pending("0.0", "90"), "a", ["a pending 0.0 estimate 90"])
+    expect run_command(usual, "0,20,20\n") == failed("malformed 1")
   })
 }
 

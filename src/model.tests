@@ -17,6 +17,12 @@ pub fn refused(degree_hours: Str, start: Int, end: Int) -> CommandResult {
   CommandResult { exit_code: 3, stdout, stderr: "refused: gap\n" }
 }
 
+// `summary` with the lines that `--sensors` adds to it.
+pub fn governed(summary: CommandResult, name: Str, sensors: [Str]) -> CommandResult {
+  lines = sensors.map(sensor => "sensor {sensor}\n").join("")
+  CommandResult { ..summary, stdout: "{summary.stdout}governs {name}\n{lines}" }
+}
+
 pub fn failed(message: Str) -> CommandResult {
   CommandResult { exit_code: 2, stderr: "error: {message}\n" }
 }

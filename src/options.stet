@@ -1,5 +1,6 @@
-// Reads `--target N --datum D --max-gap G [FILE]`. This doesn't use std/cli, whose grammar differs
-// from the spec's: it takes `--target=N`, `--` and `--help`, and rejects a FILE such as `-x`.
+// Reads `--target N --datum D --max-gap G [--sensors LIST] [FILE]`. This doesn't use std/cli, whose
+// grammar differs from the spec's: it takes `--target=N`, `--` and `--help`, and rejects a FILE
+// such as `-x`.
 import system { Setting }
 import ./failure { Failure }
 import ./grammar
@@ -21,10 +22,12 @@ pub fn parse(arguments: [Setting]) -> Options {
     is_given(arguments, "--target", text => grammar.target_in(text) == result.target)
       and is_given(arguments, "--datum", text => grammar.datum_in(text) == result.datum)
       and is_given(arguments, "--max-gap", text => grammar.max_gap_in(text) == result.max_gap)
+      and (grammar.is_plain(result.layout)
+        or is_given(arguments, "--sensors", text => grammar.is_layout_of(text, result.layout)))
   }
 
   var target: Target? = none, datum: Datum? = none, max_gap: MaxGap? = none, file: Path? = none
-  var at = 0
+  var layout: Layout? = none, at = 0
   while arguments.get(at) is some(argument) {
     invariant if target is some(value) {
       is_given(arguments, "--target", text => grammar.target_in(text) == value)
@@ -38,12 +41,18 @@ pub fn parse(arguments: [Setting]) -> Options {
       is_given(arguments, "--max-gap", text => grammar.max_gap_in(text) == value)
     }
 
+    invariant if layout is some(value) {
+      is_given(arguments, "--sensors", text => grammar.is_layout_of(text, value))
+    }
+
     if argument == "--target" and target is none {
       target = parse_target(take_value(arguments, edit at)) else fail Failure.bad_option
     } else if argument == "--datum" and datum is none {
       datum = parse_datum(take_value(arguments, edit at)) else fail Failure.bad_option
     } else if argument == "--max-gap" and max_gap is none {
       max_gap = parse_max_gap(take_value(arguments, edit at)) else fail Failure.bad_option
+    } else if argument == "--sensors" and layout is none {
+      layout = Layout.parse(take_value(arguments, edit at)) else fail Failure.bad_option
     } else if not argument.starts_with("--") and file is none {
       file = "{argument}"
     } else {
@@ -57,7 +66,7 @@ pub fn parse(arguments: [Setting]) -> Options {
     target: target else fail Failure.missing_option,
     datum: datum else fail Failure.missing_option,
     max_gap: max_gap else fail Failure.missing_option,
-    layout: Layout.plain(),
+    layout: layout else Layout.plain(),
     file,
   }
 }

@@ -51,3 +51,19 @@ test "any argument that doesn't start with two dashes is the file" {
   expect parse_words("--target 30 --datum 0 --max-gap 60").file is none
   expect parse_words("{each("log", "-", "-x")} --target 30 --datum 0 --max-gap 60").file is not none
 }
+
+test "the list of sensors is optional, may come anywhere, and may start with a dash" {
+  expect parse_words("--target 30 --datum 0 --max-gap 60").layout == Layout.plain()
+  line = each(
+    "--sensors -,a --target 30 --datum 0 --max-gap 60",
+    "--target 30 log --datum 0 --max-gap 60 --sensors -,a",
+  )
+  expect parse_words(line).layout == Layout.parse("-,a")
+}
+
+test "a list of sensors that's wrong, repeated or missing fails as other options do" {
+  expect parse_words(
+    "--sensors {each("-", "a,", "--target", "a --sensors a", "a --sensors")}"
+  ) fails Failure.bad_option
+  expect parse_words("--target 30 --datum 0 --max-gap 60 --sensors") fails Failure.missing_option
+}
