@@ -280,6 +280,10 @@ fn run_main(arguments: Str) -> CommandResult {
   CommandResult { exit_code, stdout: stdout.out.utf8_lossy(), stderr: stderr.written.utf8_lossy() }
 }
 
+fn run_on_input(arguments: Str, log: [u8]) -> CommandResult {
+  with Stdin = FakeStdin.new(log) { run_main(arguments) }
+}
+
 // A log for each way that a run can end once the input has been read.
 fn each_outcome() -> (Str, CommandResult) {
   each(
@@ -609,10 +613,10 @@ test "wherever a log is cut, what's left gets the whole log's certificate or non
     with Fs, Disk, FileInfo, FileControl = FakeDisk.new() {
   var rng = random.new(seed)
   sample = samples.valid(edit rng)
-  log = sample.untidy_log(edit rng)
+  log = samples.untidy_log(edit rng, sample.lines)
   whole = sample.settings.verdict(sample.entries)
   for size in 0..=log.size {
-    outcome = with Stdin = FakeStdin.new(log[..size]) { run_main(sample.arguments) }
+    outcome = run_on_input(sample.arguments, log[..size])
     if outcome.exit_code == 0 or size == log.size { expect outcome == whole }
   }
 }
@@ -622,17 +626,18 @@ test "a log with faults fails as the model does, and on the same line" (seed: u6
   with_tool(
     () => for _ in 0..20 {
       sample = samples.valid(edit rng)
-      log = sample.disturbed_log(edit rng)
+      log = samples.disturbed_log(edit rng, sample.lines)
       expect run_command(sample.arguments, log) == sample.settings.outcome(log)
     }
   )
 }
 
 test "those logs reach every outcome, and each fault on early and late lines" {
+  // The rarest of these comes up about once in 3,000 logs.
   var rng = random.new(1), reached = Set<Text>()
-  for _ in 0..3000 {
+  for _ in 0..20_000 {
     sample = samples.valid(edit rng)
-    outcome = sample.settings.outcome(sample.disturbed_log(edit rng))
+    outcome = sample.settings.outcome(samples.disturbed_log(edit rng, sample.lines))
     reached.add((outcome.stdout + outcome.stderr).lines()[0])
   }
 
@@ -669,5 +674,103 @@ test "those command lines reach every fault of theirs, and a verdict" {
   expect reached.has("")
   for word in ["missing-option", "bad-option", "unreadable"] {
     expect reached.has("error: {word}\n")
+  }
+}
+
+// Pours with up to 16 columns, among them backup probes and dashes.
+
+test "a pour's output matches the model, however its log is spaced" (seed: u64) with scenarios {
+  var rng = random.new(seed)
+  with_tool(
+    () => for _ in 0..5 {
+      sample = samples.valid_pour(edit rng)
+      expected = sample.settings.pour_verdict(sample.list, sample.rows)
+      expect run_command(sample.arguments(), log_of(sample.lines)) == expected
+      expect run_command(sample.arguments(), samples.untidy_log(edit rng, sample.lines)) == expected
+    }
+  )
+}
+
+test "those pours reach every status with ties, with mixed sensors and with 16 of them" {
+  var rng = random.new(1), reached = Set<Text>()
+  for _ in 0..3000 {
+    sample = samples.valid_pour(edit rng)
+    lines = sample.settings.pour_verdict(sample.list, sample.rows).stdout.lines()
+    [status, _, third_line, governs, ..] = lines else continue
+    sensors = lines[4..]
+    alike = sensors.count(line => line.ends_with(third_line))
+    if alike > 1 { reached.add("{status}, tie") }
+    if alike == 0 { reached.add("estimate gave way") }
+    if sensors.size == 16 { reached.add("{status}, 16") }
+    if governs != "governs {model.names_in(sample.list)[0]}" { reached.add("{status}, not first") }
+    if sensors.any(line => line.contains(" certified ")) { reached.add("{status}, one certified") }
+  }
+
+  expect reached.has("estimate gave way")
+  for status in ["certified", "pending", "refused"] {
+    for kind in ["tie", "16", "not first", "one certified"] {
+      expect reached.has("status {status}, {kind}")
+    }
+  }
+}
+
+test "a pour's log with faults fails as the model does" (seed: u64) with scenarios {
+  var rng = random.new(seed)
+  with_tool(
+    () => for _ in 0..10 {
+      sample = samples.valid_pour(edit rng)
+      log = samples.disturbed_log(edit rng, sample.lines)
+      expect run_command(sample.arguments(), log) == sample.settings.outcome(log, sample.list)
+    }
+  )
+}
+
+test "each sensor's line says what a log of it alone gets (P10)" (seed: u64)
+    with Fs, Disk, FileInfo, FileControl = FakeDisk.new() {
+  var rng = random.new(seed)
+  sample = samples.valid_pour(edit rng)
+  together = run_on_input(sample.arguments(), log_of(sample.lines))
+  for i, name in model.names_in(sample.list) {
+    entries = model.entries_of(name, sample.list, sample.rows)
+    lines = entries.map(((minute, measured)) => samples.line_of(edit rng, minute, [measured]))
+    alone = run_on_input(sample.options, log_of(lines))
+    if alone == failed("empty") {
+      expect together == failed("empty {name}")
+      return
+    }
+
+    if together.exit_code != 2 {
+      words = alone.stdout.replace("status ", "").replace("maturity ", "").lines().join(" ")
+      expect together.stdout.lines()[4 + i] == "sensor {name} {words}"
+    }
+  }
+
+  expect together.exit_code != 2
+}
+
+test "once a pour is certified, later readings don't change its output (P5)" (seed: u64)
+    with Fs, Disk, FileInfo, FileControl = FakeDisk.new() {
+  var rng = random.new(seed), certificate: CommandResult? = none
+  sample = samples.valid_pour(edit rng)
+  for count in 0..=sample.lines.size {
+    outcome = run_on_input(sample.arguments(), log_of(sample.lines[..count]))
+    if certificate is some(first) { expect outcome == first }
+    if outcome.exit_code == 0 { certificate = outcome }
+  }
+}
+
+test "wherever a pour's log is cut, what's left gets the whole log's certificate or none" (
+  seed: u64,
+) with Fs, Disk, FileInfo, FileControl = FakeDisk.new() {
+  var rng = random.new(seed)
+  sample = samples.valid_pour(edit rng)
+  log = samples.untidy_log(edit rng, sample.lines)
+  whole = sample.settings.pour_verdict(sample.list, sample.rows)
+
+  // These logs can be long, so it tries every cut in one stretch, which is longer than any line.
+  start = rng.between(0, log.size)
+  for size in start..=min(start + 250, log.size) {
+    outcome = run_on_input(sample.arguments(), log[..size])
+    if outcome.exit_code == 0 or size == log.size { expect outcome == whole }
   }
 }

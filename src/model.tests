@@ -33,6 +33,9 @@ pub data Settings { target: Int, datum: Int, max_gap: Int }
 // A minute and its temperature, which is none for a missed reading.
 pub type Entry = (Int, Int?)
 
+// A minute and a temperature for each column, which is none for an empty field.
+pub type Row = (Int, List<Int?>)
+
 fn tenths_text(units: Int) -> Text { "{units / 12_000}.{units % 12_000 / 1200}" }
 
 // R1 to R8 and R10 on a valid log, a minute at a time and with no division.
@@ -71,6 +74,59 @@ pub fn Settings.verdict(self, entries: [Entry]) -> CommandResult {
   pending(tenths_text(units), "{last_minute + wait + 1}")
 }
 
+// The names among the entries of `--sensors`, in order of first appearance.
+pub fn names_in(list: [Text]) -> List<Text> { Set.of(list.filter(entry => entry != "-")).keys() }
+
+// R12: what a log of this sensor alone would hold.
+pub fn entries_of(name: Str, list: [Text], rows: [Row]) -> List<Entry> {
+  rows.map(((minute, fields)) => {
+    var measured = List<Int>()
+    for column, field in fields {
+      if list[column] == name and field is some(temperature) { measured.push(temperature) }
+    }
+
+    (minute, measured.min())
+  })
+}
+
+// A sensor's outcome, and the words of its three lines, from which the pour's is worked out.
+data Alone { name: Text, outcome: CommandResult, status: Text, maturity: Text, third_line: Text }
+
+// The third line's first number. For `estimate none`, it's later than any minute.
+fn Alone.minute(self) -> Int { @third_line.words().list()[1].to_int() else Int.max_value() }
+
+// R11 to R15 on a valid log.
+pub fn Settings.pour_verdict(self, list: [Text], rows: [Row]) -> CommandResult {
+  var sensors = List<Alone>()
+  for name in names_in(list) {
+    outcome = @verdict(entries_of(name, list, rows))
+    [status, maturity, third_line] = outcome.stdout.lines() else return failed("empty {name}")
+    sensors.push(Alone {
+      name,
+      outcome,
+      status: status.trim_prefix("status "),
+      maturity: maturity.trim_prefix("maturity "),
+      third_line,
+    })
+  }
+
+  status = ["refused", "pending"].first_where(word => sensors.any(one => one.status == word))
+    else "certified"
+  candidates = sensors.filter(one => one.status == status)
+  minutes = candidates.map(one => one.minute())
+  deciding = if status == "refused" { minutes.min() } else { minutes.max() }
+  governing = candidates.filter(one => one.minute() == deciding)[0]
+
+  var summary = governing.outcome
+  strikes = sensors.filter(one => one.status == "certified").map(one => one.minute())
+  if status == "pending" and strikes.max() is some(latest) and latest > governing.minute() {
+    summary = pending(governing.maturity, "{latest}")
+  }
+
+  lines = sensors.map(one => "{one.name} {one.status} {one.maturity} {one.third_line}")
+  governed(summary, governing.name, lines.map(line => line[..]))
+}
+
 // Every way to write a number's digits, point and sign, with 9 standing for any digit.
 fn shapes(signs: [Str], max_digits: Int, endings: [Str]) -> List<Text> {
   var all = List<Text>()
@@ -104,9 +160,10 @@ fn hundredths_in(text: [u8]) -> Int {
   if text[0] == '-' { -value } else { value }
 }
 
-// The outcome for any bytes at all, with the whole log in memory and no line cut short.
-pub fn Settings.outcome(self, log: [u8]) -> CommandResult {
-  var entries = List<Entry>()
+// The outcome for any bytes at all, with the whole log in memory and no line cut short. `list` has
+// the entries of `--sensors`, and is empty without that option.
+pub fn Settings.outcome(self, log: [u8], list: [Text] = []) -> CommandResult {
+  var rows = List<Row>()
   lines = log.split('\n').list()
   for index, ended in lines {
     line = if ended.last() == '\r' { ended[..ended.size - 1] } else { ended }
@@ -114,22 +171,28 @@ pub fn Settings.outcome(self, log: [u8]) -> CommandResult {
     if index == lines.size - 1 { return failed("unfinished {index + 1}") }
 
     fields = line.split(',').list()
-    is_well_formed = fields.size == 2
+    is_well_formed = fields.size == 1 + max(list.size, 1)
       and has_shape(fields[0], minute_shapes)
-      and (fields[1].is_empty() or has_shape(fields[1], temperature_shapes))
+      and fields[1..].all(field => field.is_empty() or has_shape(field, temperature_shapes))
     if not is_well_formed { return failed("malformed {index + 1}") }
 
     minute = hundredths_in(fields[0]) / 100
-    measured: Int? = if fields[1].is_empty() { none } else { hundredths_in(fields[1]) }
-    if minute > 1_000_000 or (measured is some(value) and not -5000 <= value <= 12_000) {
+    measured =
+      fields[1..].map(field => if field.is_empty() { none } else { some(hundredths_in(field)) })
+    if minute > 1_000_000
+        or measured.any(one => one is some(value) and not -5000 <= value <= 12_000) {
       return failed("range {index + 1}")
     }
 
-    if entries.any(entry => entry.0 >= minute) { return failed("order {index + 1}") }
-    entries.push((minute, measured))
+    if rows.any(row => row.0 >= minute) { return failed("order {index + 1}") }
+    rows.push((minute, measured))
   }
 
-  @verdict(entries)
+  if list.is_empty() {
+    return @verdict(rows.map(((minute, measured)) => (minute, measured[0])))
+  }
+
+  @pour_verdict(list, rows)
 }
 
 const target_shapes = shapes([""], 6, [""])
@@ -148,12 +211,32 @@ fn option_value(name: Str, text: Str) -> Int? {
   if low <= value <= high { value } else { none }
 }
 
+const name_starts = "abcdefghijklmnopqrstuvwxyzABCDEFGHIJKLMNOPQRSTUVWXYZ0123456789"
+
+fn is_name(entry: Str) -> Bool {
+  1 <= entry.size <= 16
+    and name_starts.bytes.has(entry.bytes[0])
+    and entry.replace("-", "").bytes.all(byte => name_starts.bytes.has(byte))
+}
+
+fn is_sensor_list(list: [Text]) -> Bool {
+  names = names_in(list)
+  list.size <= 16 and names.size >= 1 and names.all(name => is_name(name))
+}
+
 // A whole run, with these files on the disk and `input` on standard input.
 pub fn run(arguments: [Text], files: Map<Text, Text>, input: Str) -> CommandResult {
   var values = Map<Text, Int>(), file: Text? = none, open_option: Text? = none
+  var list = List<Text>()
   for argument in arguments {
-    if open_option.take() is some(name) {
+    if open_option == "--sensors" {
+      open_option = none
+      list = argument.split(',').map(entry => copy entry)
+      if not is_sensor_list(list) { return failed("bad-option") }
+    } else if open_option.take() is some(name) {
       values[name] = option_value(name, argument) else return failed("bad-option")
+    } else if argument == "--sensors" and list.is_empty() {
+      open_option = argument
     } else if argument is "--target" | "--datum" | "--max-gap" and not values.has(argument) {
       open_option = argument
     } else if argument.starts_with("--") or file is not none {
@@ -163,12 +246,13 @@ pub fn run(arguments: [Text], files: Map<Text, Text>, input: Str) -> CommandResu
     }
   }
 
+  if open_option is not none { return failed("missing-option") }
   settings = Settings {
     target: values.get("--target") else return failed("missing-option"),
     datum: values.get("--datum") else return failed("missing-option"),
     max_gap: values.get("--max-gap") else return failed("missing-option"),
   }
 
-  name = file else return settings.outcome(input)
-  settings.outcome(files.get(name) else return failed("unreadable"))
+  name = file else return settings.outcome(input, list)
+  settings.outcome(files.get(name) else return failed("unreadable"), list)
 }

@@ -1,7 +1,7 @@
 // Random runs from anywhere within the spec's Limits, with numbers in every spelling that it
 // allows.
 import random { Rng }
-import ./model { Entry, Settings }
+import ./model { Entry, Row, Settings }
 
 // `arguments` spells `settings`, and `lines` spells `entries`.
 pub data Sample { settings: Settings, entries: List<Entry>, arguments: Text, lines: List<Text> }
@@ -49,28 +49,106 @@ fn entries_for(edit rng: Rng, max_gap: Int) -> List<Entry> {
   entries
 }
 
-pub fn valid(edit rng: Rng) -> Sample {
-  settings = Settings {
-    target: number_in(edit rng, 1, 100_000),
-    datum: number_in(edit rng, -2000, 2000),
-    max_gap: number_in(edit rng, 1, 1440),
-  }
-
+fn arguments_for(edit rng: Rng, settings: Settings) -> Text {
   var options: List<Text> = [
     "--target {whole_text(edit rng, settings.target, 6)}",
     "--datum {temperature_text(edit rng, settings.datum)}",
     "--max-gap {whole_text(edit rng, settings.max_gap, 4)}",
   ]
   rng.shuffle(edit options)
+  options.join(" ")
+}
 
-  entries = entries_for(edit rng, settings.max_gap)
-  var lines = List<Text>()
-  for (minute, measured) in entries {
-    temperature = if measured is some(value) { temperature_text(edit rng, value) } else { "" }
-    lines.push("{whole_text(edit rng, minute, 7)},{temperature}")
+// A temperature for each column, each after a comma.
+pub fn line_of(edit rng: Rng, minute: Int, fields: [Int?]) -> Text {
+  var line = whole_text(edit rng, minute, 7)
+  for field in fields {
+    line.push(',')
+    if field is some(value) { line.add(temperature_text(edit rng, value)) }
   }
 
-  Sample { settings, entries, arguments: options.join(" "), lines }
+  line
+}
+
+fn any_settings(edit rng: Rng) -> Settings {
+  Settings {
+    target: number_in(edit rng, 1, 100_000),
+    datum: number_in(edit rng, -2000, 2000),
+    max_gap: number_in(edit rng, 1, 1440),
+  }
+}
+
+pub fn valid(edit rng: Rng) -> Sample {
+  settings = any_settings(edit rng)
+  arguments = arguments_for(edit rng, settings)
+  entries = entries_for(edit rng, settings.max_gap)
+  lines = entries.map(((minute, measured)) => line_of(edit rng, minute, [measured]))
+  Sample { settings, entries, arguments, lines }
+}
+
+// `options` spells `settings`, `list` has the entries of `--sensors`, and `lines` spells `rows`.
+pub data Pour {
+  settings: Settings,
+  options: Text,
+  list: List<Text>,
+  rows: List<Row>,
+  lines: List<Text>,
+}
+
+pub fn Pour.arguments(self) -> Text { "{@options} --sensors {@list.join(",")}" }
+
+const sensor_names: List<Text> = [
+  "a", "A", "7", "core", "edge", "edge-", "edge-2", "North-edge-09-zZ", "none", "top", "b", "c",
+  "d", "e", "f", "g",
+]
+
+fn any_list(edit rng: Rng) -> List<Text> {
+  var list = copy sensor_names
+  rng.shuffle(edit list)
+  list.truncate(if rng.chance(0.2) { 16 } else { rng.between(1, 5) })
+  if rng.chance(0.5) {
+    for _ in 0..rng.between(1, list.size) {
+      list[rng.below(list.size)] = list[rng.below(list.size)]
+    }
+
+    for _ in 1..min(list.size, 3) { list[rng.below(list.size)] = "-" }
+  }
+
+  list
+}
+
+// Each column has its own band of temperatures and its own share of dropouts, and some die.
+fn any_column(edit rng: Rng, size: Int) -> List<Int?> {
+  coldest = number_in(edit rng, -5000, 12_000)
+  dropouts = [0.0, 0.0, 0.0, 0.1][rng.below(4)]
+  life = if rng.chance(0.1) { rng.between(0, size) } else { size }
+  List.filled_by(size, i => {
+    if i >= life or rng.chance(dropouts) {
+      none
+    } else {
+      some(number_in(edit rng, coldest, 12_000))
+    }
+  })
+}
+
+pub fn valid_pour(edit rng: Rng) -> Pour {
+  var settings = any_settings(edit rng)
+  list = any_list(edit rng)
+  minutes =
+    entries_for(edit rng, max(1, settings.max_gap / rng.between(1, 8))).map(entry => entry.0)
+  var columns = list.map(_ => any_column(edit rng, minutes.size))
+
+  // A copy makes two sensors tie.
+  if rng.chance(0.3) { columns[rng.below(columns.size)] = columns[0] }
+
+  // Most targets are within the log's reach, so that its sensors' statuses differ.
+  if rng.chance(0.8) {
+    settings.target = rng.between(1, 1 + minutes.size * settings.max_gap / 6)
+  }
+
+  rows = List.filled_by(minutes.size, i => (minutes[i], columns.map(column => column[i])))
+  lines = rows.map(((minute, fields)) => line_of(edit rng, minute, fields))
+  Pour { settings, options: arguments_for(edit rng, settings), list, rows, lines }
 }
 
 // Fields on both sides of each limit on form and range. Paired up, they put two faults in one line.
@@ -95,7 +173,7 @@ fn disturb(edit rng: Rng, edit lines: List<List<u8>>, at: Int) {
   column = rng.below(lines[at].size + 1)
   minute = odd_minutes[rng.below(odd_minutes.size)]
   temperature = odd_temperatures[rng.below(odd_temperatures.size)]
-  match rng.below(11) {
+  match rng.below(12) {
     0 => lines[at].insert(column, odd_byte(edit rng))
     1 => if column < lines[at].size { lines[at][column] = odd_byte(edit rng) }
     2 => if column < lines[at].size { lines[at].remove(column) }
@@ -106,17 +184,24 @@ fn disturb(edit rng: Rng, edit lines: List<List<u8>>, at: Int) {
     7 => lines.insert(at + 1, copy lines[at])
     8 => lines[at] = concat([lines[at].cut(',').0, ",{rng.between(-99, 199)}"])
     9 => lines[at] = concat(["{rng.between(900_000, 2_000_000)},", lines[at].cut(',').1 else []])
+    10 => {
+      var fields = lines[at].split(',').map(field => copy field)
+      fields[rng.below(fields.size)] = copy temperature.bytes
+      lines[at] = fields.join([','])
+    }
     else => lines.swap(at, other)
   }
 }
 
-// The sample's lines among comments and empty lines. The last is empty, and follows the last LF.
-fn Sample.lines_with_fillers(self, edit rng: Rng) -> List<List<u8>> {
+// The lines among comments and empty lines. The last is empty, and follows the last LF.
+fn with_fillers(edit rng: Rng, readings: [Text]) -> List<List<u8>> {
   var lines = List<List<u8>>()
-  for line in @lines + [""] {
+  for line in readings + [""] {
     if rng.chance(0.1) { lines.push([]) }
     if rng.chance(0.1) {
-      lines.push(concat(["#", rng.bytes(rng.below(40))]).filter(b => b != '\n'))
+      lines.push(
+        concat(["#", rng.bytes(rng.below([40, 200][rng.below(2)]))]).filter(b => b != '\n')
+      )
     }
 
     lines.push(copy line.bytes)
@@ -131,16 +216,16 @@ fn mix_line_ends(edit rng: Rng, edit lines: List<List<u8>>) {
   }
 }
 
-// The sample's log with comments, empty lines and mixed line ends. It has no faulty line.
-pub fn Sample.untidy_log(self, edit rng: Rng) -> List<u8> {
-  var lines = @lines_with_fillers(edit rng)
+// A log of these readings with comments, empty lines and mixed line ends. It has no faulty line.
+pub fn untidy_log(edit rng: Rng, readings: [Text]) -> List<u8> {
+  var lines = with_fillers(edit rng, readings)
   mix_line_ends(edit rng, edit lines)
   lines.join(['\n'])
 }
 
 // An untidy log with up to three changes, and perhaps without its last LF.
-pub fn Sample.disturbed_log(self, edit rng: Rng) -> List<u8> {
-  var lines = @lines_with_fillers(edit rng)
+pub fn disturbed_log(edit rng: Rng, readings: [Text]) -> List<u8> {
+  var lines = with_fillers(edit rng, readings)
   for _ in 0..rng.below(4) { disturb(edit rng, edit lines, rng.below(lines.size)) }
   mix_line_ends(edit rng, edit lines)
   if rng.chance(0.2) { _ = lines.pop() }
@@ -151,12 +236,35 @@ pub fn Sample.disturbed_log(self, edit rng: Rng) -> List<u8> {
 const odd_arguments: List<Text> = [
   "--target", "--datum", "--max-gap", "--", "--Target", "--max", "--target=5", "-target", "", "-",
   "log", "absent", "0", "1", "-1", "1.5", "20", "20.01", "-20", "-20.01", "0020", "1440", "1441",
-  "00060", "100000", "100001", "0000030", "+1", " 1",
+  "00060", "100000", "100001", "0000030", "+1", " 1", "--sensors",
 ]
 
-// The sample's arguments, perhaps with the file `log`, and with up to three changes.
+const odd_lists: List<Text> = [
+  "a",
+  "0",
+  "a,b",
+  "-,a",
+  "-",
+  "-,-",
+  "",
+  "a,",
+  "-a",
+  "a_b",
+  "a".repeat(16),
+  "a".repeat(17),
+  "{"-,".repeat(15)}a",
+  "{"-,".repeat(16)}a",
+]
+
+// The sample's arguments, perhaps with sensors and the file `log`, and with up to three changes.
 pub fn Sample.disturbed_arguments(self, edit rng: Rng) -> List<Text> {
   var words = @arguments.words().map(word => copy word)
+  if rng.chance(0.3) {
+    place = 2 * rng.below(4)
+    words.insert(place, odd_lists[rng.below(odd_lists.size)])
+    words.insert(place, "--sensors")
+  }
+
   if rng.chance(0.5) { words.insert(2 * rng.below(4), "log") }
   for _ in 0..rng.below(4) {
     at = rng.below(words.size)
