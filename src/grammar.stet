@@ -2,7 +2,7 @@
 // writes them. Like terms.stet, it's written from the spec's words, limits included, and calls none
 // of the code.
 import ./failure { Failure }
-import ./layout { Layout }
+import ./layout { Layout, Sensor }
 import ./maturity { Assessment, Log, Reading }
 import ./pour { Verdict }
 
@@ -68,22 +68,24 @@ pub spec fn names_in(entries: [List<u8>]) -> List<List<u8>> {
   if entry == "-" or earlier.has(entry) { names_in(earlier) } else { names_in(earlier) + [entry] }
 }
 
-// There's a column for each entry, and a sensor for each name, whose probes are just the columns
-// that have its name (R11, R12).
+// LIST is valid, and there's a column for each of its entries, and a sensor for each of its names.
 pub spec fn is_layout_of(list: [u8], layout: Layout) -> Bool {
   entries = list.parts(',')
-  names = names_in(entries)
   is_sensor_list(list)
     and layout.columns == entries.size
-    and layout.sensors.size == names.size
-    and every i, sensor in layout.sensors {
-      sensor.name is some(name)
-        and name == names[i]
-        and are_columns_named(entries, name, sensor.probes)
-    }
+    and are_sensors_of(entries, names_in(entries), layout.sensors)
 }
 
-pub spec fn are_columns_named(entries: [List<u8>], name: [u8], probes: [Int]) -> Bool {
+// The sensors have these names, and their probes are just the columns that have them (R11, R12).
+pub spec fn are_sensors_of(entries: [List<u8>], names: [List<u8>], sensors: [Sensor]) -> Bool {
+  sensors.size == names.size and every i, sensor in sensors {
+    sensor.name is some(name)
+      and name == names[i]
+      and are_columns_named(entries, name, sensor.probes)
+  }
+}
+
+spec fn are_columns_named(entries: [List<u8>], name: [u8], probes: [Int]) -> Bool {
   (every probe in probes { 0 <= probe < entries.size and entries[probe] == name })
     and every column, entry in entries {
       if entry == name { probes.has(column) }

@@ -30,6 +30,12 @@ pub fn Layout.parse(list: Str) -> Layout? {
   columns = try ColumnCount.of(entries.size)
   var sensors = List<Sensor>()
   for column, entry in entries {
+    invariant grammar.are_sensors_of(
+      list.parts(','),
+      grammar.names_in(list.parts(',')[..column]),
+      sensors,
+    )
+
     if entry == "-" { continue }
     if not is_name(entry) { return none }
     if entries.find(entry) == column {
@@ -49,6 +55,10 @@ fn is_name(text: [u8]) -> Bool {
 
 fn columns_named(entries: [Str], name: Str) -> List<Column> {
   require entries.size <= max_columns
+  claim every column in result { column < entries.size and entries[column] == name }
+  claim every column, entry in entries {
+    if entry == name { result.has(column) }
+  }
 
   var columns = List<Column>()
   for column, entry in entries {

@@ -94,6 +94,8 @@ fn read_log(path: Path?, layout: Layout) -> List<Log> {
   claim if has_input_failed() { fails Failure.unreadable }
   claim if fails Failure.unreadable { has_input_failed() or has_file_changed() }
 
+  claim if succeeds { result.size == layout.sensors.size }
+
   // Any other answer is the spec's, for all that the last pass read.
   claim if not fails Failure.unreadable {
     last parse_pass(_, _) returned pass

@@ -124,15 +124,42 @@ fn accept_line(
   edit latest_minute: Minute?,
   edit readings: List<List<Reading>>,
 ) {
+  proved require readings.size == layout.sensors.size
+  claim readings.size == (old readings).size
+
   line = text_unless_ignored(kept) else return
   (minute, row) = parse_line(line, layout.columns, line_number)
   if latest_minute is some(latest) and minute <= latest { fail Failure.order(line_number) }
   latest_minute = minute
+  add_row(layout, minute, row, edit readings)
+}
+
+// Adds a reading for each sensor that has a temperature in this row.
+fn add_row(layout: Layout, minute: Minute, row: Row, edit readings: List<List<Reading>>) {
+  proved require readings.size == layout.sensors.size
+  claim readings.size == (old readings).size
+  claim every i, sensor in layout.sensors {
+    readings[i] == with_reading((old readings)[i], minute, coldest_of(row, sensor.probes))
+  }
+
   for i, sensor in layout.sensors {
+    invariant readings.size == (old readings).size
+    invariant every j in 0..i {
+      readings[j]
+        == with_reading((old readings)[j], minute, coldest_of(row, layout.sensors[j].probes))
+    }
+
+    invariant every j in i..readings.size { readings[j] == (old readings)[j] }
+
     if coldest_of(row, sensor.probes) is some(temperature) {
       readings[i].push(Reading { minute, temperature })
     }
   }
+}
+
+spec fn with_reading(readings: [Reading], minute: Minute, measured: Temperature?) -> [Reading] {
+  temperature = measured else return readings
+  readings + [Reading { minute, temperature }]
 }
 
 // The line without one CR at its end, or none if it's then empty or a comment.
@@ -156,6 +183,17 @@ fn parse_line(line: [u8], columns: ColumnCount, line_number: Int) -> (Minute, Ro
 
   var row: Row = [none; max_columns], column = 0, are_in_range = true
   for field in fields.split(',') {
+    invariant 0 <= column <= columns and column <= grammar.fields_in(line).size
+    invariant _rest.remaining() == grammar.fields_in(line)[column..]
+    invariant every i in 0..column { grammar.is_field(grammar.fields_in(line)[i]) }
+    invariant are_in_range
+      == every i in 0..column { grammar.is_field_in_range(grammar.fields_in(line)[i]) }
+    invariant if are_in_range {
+      every i in 0..column { row[i] == grammar.temperature_at(line, i) }
+    }
+
+    invariant every i in column..max_columns { row[i] is none }
+
     if column == columns { fail Failure.malformed(line_number) }
     if not field.is_empty() {
       hundredths = numbers.parse_hundredths(field) else fail Failure.malformed(line_number)
@@ -173,8 +211,16 @@ fn parse_line(line: [u8], columns: ColumnCount, line_number: Int) -> (Minute, Ro
 
 // A sensor's temperature is the coldest that any of its probes gave (R12).
 fn coldest_of(row: Row, probes: [Column]) -> Temperature? {
+  claim every line: List<u8> {
+    if is_row_of(line, row) { result == grammar.temperature_in(line, probes) }
+  }
+
   var coldest: Temperature? = none
-  for probe in probes {
+  for i, probe in probes {
+    invariant every line: List<u8> {
+      if is_row_of(line, row) { coldest == grammar.temperature_in(line, probes[..i]) }
+    }
+
     temperature = row[probe] else continue
     coldest = min(coldest else temperature, temperature)
   }
@@ -226,4 +272,20 @@ proof fn kept_part_is_enough(line: [u8], columns: ColumnCount) {
   claim grammar.is_ignored(kept) == grammar.is_ignored(whole)
   claim kept == whole
     or not (grammar.is_well_formed(kept, columns) or grammar.is_well_formed(whole, columns))
+
+  fields_are_short(whole.cut(',').1 else [])
+  fields_are_short(kept.cut(',').1 else [])
+}
+
+// A field and its comma take at most 8 bytes.
+proof fn fields_are_short(fields: [u8]) {
+  decreases fields.size
+  claim if every field in fields.parts(',') { grammar.is_field(field) } {
+    fields.size < 8 * fields.parts(',').size
+  }
+
+  if fields.cut(',') is (first, some(rest)) {
+    fields_are_short(rest)
+    parts_join(first, ',', rest)
+  }
 }
