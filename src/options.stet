@@ -22,8 +22,15 @@ pub fn parse(arguments: [Setting]) -> Options {
     is_given(arguments, "--target", text => grammar.target_in(text) == result.target)
       and is_given(arguments, "--datum", text => grammar.datum_in(text) == result.datum)
       and is_given(arguments, "--max-gap", text => grammar.max_gap_in(text) == result.max_gap)
-      and (grammar.is_plain(result.layout)
-        or is_given(arguments, "--sensors", text => grammar.is_layout_of(text, result.layout)))
+  }
+
+  // The log is only taken to be plain if no argument is `--sensors`.
+  claim if succeeds {
+    if any argument in arguments { argument == "--sensors" } {
+      is_given(arguments, "--sensors", text => grammar.is_layout_of(text, result.layout))
+    } else {
+      grammar.is_plain(result.layout)
+    }
   }
 
   var target: Target? = none, datum: Datum? = none, max_gap: MaxGap? = none, file: Path? = none
@@ -43,6 +50,8 @@ pub fn parse(arguments: [Setting]) -> Options {
 
     invariant if layout is some(value) {
       is_given(arguments, "--sensors", text => grammar.is_layout_of(text, value))
+    } else {
+      at <= arguments.size and every i in 0..at { arguments[i] != "--sensors" }
     }
 
     if argument == "--target" and target is none {
