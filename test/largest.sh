@@ -1,5 +1,6 @@
 #!/bin/sh
-# Runs the built program, $PROGRAM, on a reading for every minute allowed, and on very long lines.
+# Runs the built program, $PROGRAM, on a reading for every minute allowed, on very long lines, and
+# on a pour of 16 sensors.
 set -eu
 
 # check CODE OUTPUT ARGUMENT... compares the exit code, and both streams together.
@@ -34,3 +35,25 @@ awk 'BEGIN { print "0,20"; for (minute = 1; minute <= 1000000; minute++) print m
 long_run_of 0 | check 2 'error: unfinished 1\n' --target 20 --datum 0 --max-gap 60
 { long_run_of '\n'; echo hot; } |
   check 2 'error: malformed 100000001\n' --target 20 --datum 0 --max-gap 60
+
+# The widest line at every minute, for 16 sensors with the longest names. The last is the coldest.
+awk 'BEGIN {
+  for (column = 1; column < 16; column++) fields = fields ",-000.50"
+  for (minute = 0; minute <= 1000000; minute++) printf "%07d%s,-001.00\r\n", minute, fields
+}' > log
+names=$(seq -s , -f 'north-edge-%05g' 16)
+slowest=north-edge-00016
+expected_lines=$(
+  printf 'status certified\nmaturity 100000.0\nstrike 1000000\ngoverns %s\n' $slowest
+  seq -f 'sensor north-edge-%05g certified 100000.0 strike 923077' 15
+  echo "sensor $slowest certified 100000.0 strike 1000000"
+)
+check 0 "$expected_lines\n" --target 100000 --datum -7 --max-gap 1 --sensors "$names" log
+
+# The same columns as one sensor's probes.
+summary='status certified\nmaturity 100000.0\nstrike 1000000\n'
+check 0 "${summary}governs a\nsensor a certified 100000.0 strike 1000000\n" \
+  --target 100000 --datum -7 --max-gap 1 --sensors a,a,a,a,a,a,a,a,a,a,a,a,a,a,a,a < log
+
+{ printf 0; long_run_of ,; echo; } |
+  check 2 'error: malformed 1\n' --target 20 --datum 0 --max-gap 60 --sensors "$names"

@@ -36,6 +36,11 @@ for name in absent . '' log/below; do
 done
 check 2 '' 'error: unreadable\n' < .
 check 2 '' 'error: bad-option\n' --help
+check 2 '' 'error: bad-option\n' --sensors "$(printf 'caf\351')" log
+
+# A sensor's name isn't taken for FILE, even if there's such a file.
+check 0 "${certificate}governs link\nsensor link certified 30.0 strike 90\n" '' --sensors link log
+check 2 '' 'error: empty log\n' --sensors log < /dev/null
 
 # A certificate that can't be written mustn't look like a success.
 if [ -w /dev/full ]; then
