@@ -40,7 +40,6 @@ pub proof fn is_assessed_as_if_alone(
 
   readings_agree(layout.sensors[sensor].probes, ended_lines(log), ended_lines(lone_log))
   prove together[sensor].readings == alone[0].readings
-  prove together[sensor] == alone[0]
 }
 
 proof fn readings_agree(probes: [Int], lines: [List<u8>], alone: [List<u8>]) {

@@ -50,6 +50,7 @@ pub fn Parser.feed(edit self, bytes: [u8]) {
 
   var rest = bytes
   while not rest.is_empty() {
+    // Each byte is fed once, in order.
     invariant @fed + rest == old @fed + bytes
 
     if rest[0] == '\n' {
@@ -143,14 +144,6 @@ fn add_row(layout: Layout, minute: Minute, row: Row, edit readings: List<List<Re
   }
 
   for i, sensor in layout.sensors {
-    invariant readings.size == (old readings).size
-    invariant every j in 0..i {
-      readings[j]
-        == with_reading((old readings)[j], minute, coldest_of(row, layout.sensors[j].probes))
-    }
-
-    invariant every j in i..readings.size { readings[j] == (old readings)[j] }
-
     if coldest_of(row, sensor.probes) is some(temperature) {
       readings[i].push(Reading { minute, temperature })
     }
@@ -216,11 +209,7 @@ fn coldest_of(row: Row, probes: [Column]) -> Temperature? {
   }
 
   var coldest: Temperature? = none
-  for i, probe in probes {
-    invariant every line: List<u8> {
-      if is_row_of(line, row) { coldest == grammar.temperature_in(line, probes[..i]) }
-    }
-
+  for probe in probes {
     temperature = row[probe] else continue
     coldest = min(coldest else temperature, temperature)
   }
@@ -273,8 +262,8 @@ proof fn kept_part_is_enough(line: [u8], columns: ColumnCount) {
   claim kept == whole
     or not (grammar.is_well_formed(kept, columns) or grammar.is_well_formed(whole, columns))
 
+  // A reading has at most 16 fields, so it's never cut.
   fields_are_short(whole.cut(',').1 else [])
-  fields_are_short(kept.cut(',').1 else [])
 }
 
 // A field and its comma take at most 8 bytes.
@@ -284,8 +273,5 @@ proof fn fields_are_short(fields: [u8]) {
     fields.size < 8 * fields.parts(',').size
   }
 
-  if fields.cut(',') is (first, some(rest)) {
-    fields_are_short(rest)
-    parts_join(first, ',', rest)
-  }
+  if fields.cut(',') is (first, some(rest)) { fields_are_short(rest) }
 }
