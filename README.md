@@ -1,9 +1,9 @@
 # Concrete maturity strike timer
 
-Reads a log of concrete temperatures, sums its Nurse-Saul maturity (ASTM C1074), and certifies the minute at which the formwork may be struck. It refuses to certify across a sensor gap that's longer than allowed, and refuses to give an estimate once missed readings have run on for longer than that. SPEC.md has the exact rules, and NOTES.md the choices made where it's silent.
+Reads a log of concrete temperatures, sums its Nurse-Saul maturity (ASTM C1074), and certifies the minute at which the formwork may be struck. It refuses to certify across a sensor gap that's longer than allowed, and refuses to give an estimate once missed readings have run on for longer than that. A pour with several sensors gets one verdict, which its slowest spot decides. SPEC.md has the exact rules, and NOTES.md the choices made where it's silent.
 
 ## Running it
-`stet build` writes the program to tmp/main. It takes `--target N --datum D --max-gap G [FILE]`, in °C·h, °C and minutes, and reads `MINUTE,TEMPERATURE` lines from FILE or standard input.
+`stet build` writes the program to tmp/main. It takes `--target N --datum D --max-gap G [--sensors LIST] [FILE]`, in °C·h, °C and minutes, and reads `MINUTE,TEMPERATURE` lines from FILE or standard input.
 
     $ printf '0,20\n60,20\n120,20\n' | tmp/main --target 30 --datum 0 --max-gap 60
     status certified
@@ -11,6 +11,26 @@ Reads a log of concrete temperatures, sums its Nurse-Saul maturity (ASTM C1074),
     strike 90
 
 It exits with 0 for certified, 1 for pending, 2 for a failure and 3 for refused.
+
+### A pour with several sensors
+If the logger writes a column for each probe, name the columns in order with `--sensors`, up to 16 of them. Write `-` for one that mustn't count, such as the air, and repeat a name for a backup probe. Here the edge has two probes, and the first drops out at minute 60:
+
+    $ cat pour.txt
+    # minute, core, edge, air, edge's backup
+    0,30,12,-4,10
+    60,30,,-6,10
+    120,30,10,,11
+    $ tmp/main --target 30 --datum 0 --max-gap 60 --sensors core,edge,-,edge pour.txt
+    status pending
+    maturity 20.0
+    estimate 180
+    governs edge
+    sensor core certified 30.0 strike 60
+    sensor edge pending 20.0 estimate 180
+
+Each sensor is assessed on its own, at the coldest of its probes that gave a reading. The pour is refused if any sensor is, and is only certified once they all are. The first three lines and the exit code are those of the sensor that governs: the one with the earliest gap, or else the latest estimate, or else the latest strike minute. But the `estimate` line is never earlier than another sensor's strike minute.
+
+Every line needs a field for each column, even an empty one. `error: empty edge` means that the sensor `edge` has no reading at all.
 
 ### If it says `unfinished`
 `error: unfinished 7` means that line 7, the last, has no line break (LF) after it. Such a line may have been cut short, as `60,-1` from `60,-15`, so the log gets no verdict.
@@ -28,44 +48,52 @@ A logger may add lines during a run. A log that's overwritten during one is read
 ## What's proved
 The claims are stated in the terms of src/terms.stet and src/grammar.stet, which are written from the spec and call none of the code.
 
-**The assessment** (`assess` in src/maturity.stet), for every list of readings within the spec's limits:
+**A sensor's assessment** (`assess` in src/maturity.stet), for every list of readings within the spec's limits:
 - It certifies exactly when the target is reached before any gap that's too long (P1).
 - The strike minute is the first at which maturity, summed minute by minute, reaches the target (P2). It's never later than the last real reading, and no gap that's too long starts before it.
 - It refuses exactly when the first such gap starts short of the target, and it names that gap. Missed readings that run on for more than G minutes after the last real one are such a gap too, which ends at the last of them (P3).
 - It's pending exactly when there's no such gap and the target isn't reached. The estimate is the first later minute at which the last temperature, if it held, would reach the target. There's none exactly when that temperature is no warmer than the datum (P4).
 - The maturity that it gives is that at the strike minute, the start of the gap or the last real reading.
 
+**A pour's verdict** (src/pour.stet), for any sensors' readings:
+- Each sensor gets that assessment of its own readings. The governing sensor, ties included, and the pour's status, maturity and third line are those of R14 and R15.
+- A pour is never certified for a minute at which any of its sensors is short of the target, or across a gap that any of them had before reaching it (P9).
+- A pour's estimate is never earlier than any sensor's estimate or strike minute.
+- If a pour's log and a plain log of one of its sensors, line for line, are both accepted, that sensor gets the same assessment from each, whatever the other columns hold (P10, src/lone_sensor.stet). A fault in any column, or another sensor with no reading, fails the whole run.
+
 **The log** (`read_log` in src/main.stet, and src/sensor_log.stet), for any bytes, however they arrive:
 - It's `unreadable` if the input can't be opened or a read of it fails, whatever was read before. The only other cause is a file that changes while it's read.
-- If it isn't `unreadable`, a valid log is accepted, and `assess` gets exactly its readings, with none lost, added, changed or moved, and the minute of its last reading, missed or not.
-- Any other log fails with its first fault and that line's number, or as `empty` if it has no fault and no readings. A last line with no LF, unless it's ignored, has the fault `unfinished`, and is never read as a reading.
+- If it isn't `unreadable`, a valid log is accepted, and each sensor's `assess` gets exactly that sensor's readings, with none lost, added, changed or moved, and the minute of the log's last reading, missed or not. A reading is the coldest of the sensor's fields that aren't empty.
+- Any other log fails with its first fault and that line's number, or as `empty` if it has no fault and a sensor has no readings, with the first such sensor's name. A last line with no LF, unless it's ignored, has the fault `unfinished`, and is never read as a reading.
 
 **A log that's cut short** (src/cut_log.stet):
-- Wherever a valid log is cut, what's left gets either the whole log's certificate or none (P7). It may still be pending or refused where the whole log isn't.
+- Wherever a valid log is cut, what's left gets either the whole log's certificate or none (P7). For a pour, that includes the governing sensor and each sensor's line. It may still be pending or refused where the whole log isn't.
 
-**The settings** (src/options.stet):
+**The settings** (src/options.stet and src/layout.stet):
 - If the command line is accepted, the target, the datum and G are each the value of an argument that follows the option's name, and have the spec's form and range.
+- If it's accepted and has `--sensors`, the sensors are the names in the LIST that follows, in order of first appearance, and each has just the columns with its name. Otherwise there's one column and one sensor.
+- A LIST is accepted exactly when it has the spec's form.
 
 **The output** (src/main.stet):
-- A run that doesn't fail prints exactly the spec's three lines for that assessment, and exits with its status's code.
-- A log with a missed reading more than G minutes after its last real one is never called pending (P8).
+- A run that doesn't fail prints exactly the spec's lines for that verdict, in the longer form if it has `--sensors`, and exits with the code of the pour's status.
+- A sensor with a missed reading more than G minutes after its last real one is never called pending (P8). If it had reached the target by then, the pour may still be pending for another sensor.
 - The printed maturity is never more than the assessed one, and is less than 0.1 °C·h below it.
 - A run fails only for its arguments, its log or output that can't be written, and then exits with 2. For the first two, standard output gets nothing.
 
 ### Where the proofs stop
 - They cover runs that end. Memory and time are only tested or measured.
 - They take Stet's `io` library at its word for which bytes the input holds, where it ends and whether a read failed, and suppose that nobody rewrites a file during the pass over it that's used. Noticing such a change is only tested.
-- They say nothing of which command lines are accepted, which argument is FILE, or what's written to standard error.
+- Apart from the form of LIST, they say nothing of which command lines are accepted, which argument is FILE, or what's written to standard error.
 
 ## What's only tested
 - Which command lines are accepted, which of their faults is reported, and which argument is FILE.
 - The words on standard error.
 - That a broken stream, a bad block or a file that's cut short shows up as a failed read (src/main.tests, and test/broken_input.sh on a real terminal).
 - That a file that's overwritten while it's read gets the outcome of one whole version or is `unreadable`, and that whole lines added by a logger don't make a run fail. "Replacing a log" says which changes can't be seen.
-- Later readings don't change a certificate (P5), and comments, empty lines and CRLF don't change the output (P6).
-- A log with a reading for each of the million minutes, and lines of 100 MB (test/largest.sh).
+- Later readings don't change a certificate (P5), and comments, empty lines and CRLF don't change the output (P6), for a plain log or a pour.
+- A log with a reading for each of the million minutes, in one column and in 16, and lines of 100 MB (test/largest.sh).
 
-Whole runs are also compared with a slow model (src/model.tests), on generated settings and logs from the whole of the spec's limits, and on logs and command lines with faults.
+Whole runs are also compared with a slow model (src/model.tests), on generated settings, logs and pours from the whole of the spec's limits, and on logs and command lines with faults.
 
 ## What's checked in other ways
 - The compiler checks that the program uses only its arguments, the reading of files and the standard streams.
