@@ -58,8 +58,13 @@ pub fn Parser.feed(edit self, bytes: [u8]) {
       rest = rest[1..]
     } else {
       piece = rest.cut('\n').0
-      @extend_line(piece)
-      rest = rest[piece.size..]
+      if @line.is_empty() and piece.size < rest.size {
+        @add_whole_line(piece)
+        rest = rest[piece.size + 1..]
+      } else {
+        @extend_line(piece)
+        rest = rest[piece.size..]
+      }
     }
   }
 }
@@ -90,6 +95,22 @@ pub fn Parser.finish(take self) -> List<Log> {
   logs
 }
 
+// Most lines arrive in one piece, and it's faster to read those where they are than to copy them.
+fn Parser.add_whole_line(edit self, line: [u8]) {
+  proved require @line.is_empty() and not line.has('\n')
+  claim @fed == old @fed + line + ['\n']
+
+  proof line_extends(@fed, line)
+  proof line_ends(@fed + line)
+  @fed = proof_only(@fed + line + ['\n'])
+  if @first_fault is not none { return }
+  accept_line(line, @layout, @line_number, edit @latest_minute, edit @readings) catch fault {
+    @first_fault = fault
+  }
+
+  @line_number += 1
+}
+
 fn Parser.extend_line(edit self, piece: [u8]) {
   proved require not piece.has('\n')
   claim @fed == old @fed + piece
@@ -117,8 +138,9 @@ fn Parser.end_line(edit self) {
   @line_number += 1
 }
 
-// This takes fields and not the Parser, whose claims don't hold halfway through a line.
-fn accept_line(
+// This takes fields and not the Parser, whose claims don't hold halfway through a line. It's inline
+// so that an ignored line doesn't cost a call.
+inline fn accept_line(
   kept: [u8],
   layout: Layout,
   line_number: Int,
@@ -190,8 +212,11 @@ fn parse_line(line: [u8], columns: ColumnCount, line_number: Int) -> (Minute, Ro
     if column == columns { fail Failure.malformed(line_number) }
     if not field.is_empty() {
       hundredths = numbers.parse_hundredths(field) else fail Failure.malformed(line_number)
-      row[column] = Temperature.of(hundredths)
-      if row[column] is none { are_in_range = false }
+      if Temperature.of(hundredths) is some(temperature) {
+        row[column] = temperature
+      } else {
+        are_in_range = false
+      }
     }
 
     column += 1

@@ -1,6 +1,8 @@
+// A line that arrives whole is read in another way than one that comes in pieces, so this tries
+// both.
 fn readings_by_sensor(layout: Layout, log: [u8]) -> List<List<(Int, Int)>> {
   var parser = Parser.new(layout)
-  parser.feed(log)
+  for piece in log.chunks(each(1, 4096)) { parser.feed(piece) }
   parser.finish()
     .map(one => one.readings.map(reading => (Int(reading.minute), Int(reading.temperature))))
 }
