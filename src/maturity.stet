@@ -9,10 +9,11 @@ import ./terms {
 pub const units_per_degree_hour = 12_000
 
 // These are the spec's Limits.
+pub const max_minute = 1_000_000
 pub type Target = Int where units_per_degree_hour <= it <= 100_000 * units_per_degree_hour
 pub type Datum = Int where -2000 <= it <= 2000  // hundredths of °C
 pub type MaxGap = Int where 1 <= it <= 1440     // minutes
-pub type Minute = Int where 0 <= it <= 1_000_000
+pub type Minute = Int where 0 <= it <= max_minute
 pub type Temperature = Int where -5000 <= it <= 12_000  // hundredths of °C
 
 pub data Reading { minute: Minute, temperature: Temperature }

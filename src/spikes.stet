@@ -1,5 +1,5 @@
 // Leaves a probe's one-off hot readings out of its sensor's assessment.
-import ./maturity { Reading, Readings }
+import ./maturity { Assessment, Datum, Log, MaxGap, Reading, Readings, Target, max_minute }
 
 pub type MaxSpike = Int where 100 <= it <= 10_000  // hundredths of °C
 
@@ -18,4 +18,33 @@ pub fn without_spikes(readings: Readings, max_spike: MaxSpike) -> Readings {
   }
 
   kept
+}
+
+// The last real reading isn't a spike, but a later one could make it one (R18).
+fn may_end_in_spike(log: Log, max_spike: MaxSpike) -> Bool {
+  last = log.readings.size - 1
+  last > 0
+    and log.last_minute < max_minute
+    and is_far_warmer(log.readings[last], log.readings[last - 1], max_spike)
+}
+
+// Without `max_spike`, every reading counts.
+pub fn assess(
+  target: Target,
+  datum: Datum,
+  max_gap: MaxGap,
+  max_spike: MaxSpike?,
+  log: Log,
+) -> Assessment {
+  limit =
+    max_spike else return maturity.assess(target, datum, max_gap, log.readings, log.last_minute)
+  kept = without_spikes(log.readings, limit)
+  assessment = maturity.assess(target, datum, max_gap, kept, log.last_minute)
+
+  // A certificate is final (P5), so it can't rest on a reading that may yet be left out.
+  if assessment.status is :certified(_) and may_end_in_spike(log, limit) {
+    return maturity.assess(target, datum, max_gap, kept[..kept.size - 1], log.last_minute)
+  }
+
+  assessment
 }

@@ -1,3 +1,5 @@
+import ./maturity { Status }
+
 fn hourly(temperatures: [Int]) -> List<Reading> {
   List.filled_by(temperatures.size, i => Reading { minute: 60 * i, temperature: temperatures[i] })
 }
@@ -32,4 +34,44 @@ test "neighbours count however far away they are" {
   last = Reading { minute: 1_000_000, temperature: -5000 }
   expect without_spikes([first, Reading { minute: 500_000, temperature: 5001 }, last], 10_000)
     == [first, last]
+}
+
+// The target is 30 °C·h, the datum 0 °C, G two hours and S 15 °C. Missed readings run on for
+// `silence` minutes after the last of these.
+fn status_of(temperatures: [Int], silence: Int = 0) -> Status {
+  log = Log { readings: hourly(temperatures), last_minute: 60 * (temperatures.size - 1) + silence }
+  assess(360_000, 0, 120, 1500, log).status
+}
+
+test "a spike only counts if there's no S" {
+  log = Log { readings: hourly([1000, 8500, 1000, 1000]), last_minute: 180 }
+  expect assess(360_000, 0, 120, 1500, log).status == :certified(180)
+  expect assess(360_000, 0, 120, none, log).status == :certified(38)
+}
+
+test "a hot last reading earns no certificate until the next shows that it isn't a spike" {
+  expect status_of([1000, 8500]) == :pending(180)
+  expect status_of([1000, 8500, 7000]) == :certified(38)
+  expect status_of([1000, 8500, 6999]) == :certified(46)
+}
+
+test "a hot last reading doesn't hold up a certificate that was earned before it" {
+  expect status_of([3000, 3000, 8500]) == :certified(60)
+}
+
+test "a hot last reading counts as usual if it earns no certificate" {
+  expect status_of([1000, 3000]) == :pending(80)
+  expect status_of([1000, 3000], silence: 121) == :refused(60, 181)
+}
+
+test "a last reading that can't become a spike earns its certificate" {
+  expect status_of([2500, 4000]) == :certified(56)
+  expect status_of([500, 9000, 3000]) == :certified(103)
+  expect status_of([1000, 8500], silence: 999_940) == :certified(38)
+}
+
+test "a last reading that's held back counts as missed, so a dead sensor is still refused" {
+  expect status_of([1000, 8500], silence: 60) == :pending(180)
+  expect status_of([1000, 8500], silence: 61) == :refused(0, 121)
+  expect status_of([1000, 8500], silence: 999_939) == :refused(0, 999_999)
 }
