@@ -3,6 +3,7 @@ import ./grammar { ended_lines, readings_in, reads_as }
 import ./layout { Layout }
 import ./maturity { Datum, Log, MaxGap, Reading, Readings, Target, assess }
 import ./pour
+import ./spikes { MaxSpike }
 import ./terms { maturity_at_minute, maturity_at_reading }
 
 // The harm: if what's left is accepted and certified, the whole log gets that same certificate,
@@ -11,6 +12,7 @@ pub proof fn earns_no_other_certificate(
   target: Target,
   datum: Datum,
   max_gap: MaxGap,
+  max_spike: MaxSpike?,
   layout: Layout,
   kept: [u8],
   lost: [u8],
@@ -19,8 +21,8 @@ pub proof fn earns_no_other_certificate(
 ) {
   require reads_as(kept, layout, part), reads_as(kept + lost, layout, whole)
 
-  spec of_part = pour.assess(target, datum, max_gap, part)
-  spec of_whole = pour.assess(target, datum, max_gap, whole)
+  spec of_part = pour.assess(target, datum, max_gap, max_spike, part)
+  spec of_whole = pour.assess(target, datum, max_gap, max_spike, whole)
   claim if of_part.overall.status is :certified(_) { of_part == of_whole }
 
   ended_lines_stay(kept, lost)

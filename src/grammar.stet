@@ -46,6 +46,10 @@ pub spec fn max_gap_in(text: [u8]) -> Int? {
   if is_whole(text, 4) and 1 <= whole(text) <= 1440 { whole(text) } else { none }
 }
 
+pub spec fn max_spike_in(text: [u8]) -> Int? {
+  if is_temperature(text) and 100 <= hundredths(text) <= 10_000 { hundredths(text) } else { none }
+}
+
 // 1 to 16 ASCII letters, digits or hyphens, of which the first isn't a hyphen.
 pub spec fn is_name(text: [u8]) -> Bool {
   1 <= text.size <= 16

@@ -5,6 +5,7 @@ import ./grammar {
 import ./layout { Layout }
 import ./maturity { Datum, Log, MaxGap, Target }
 import ./pour
+import ./spikes { MaxSpike }
 
 // `alone` is a plain log of the sensor that has these probes. Its lines have the pour's minutes and
 // that sensor's temperatures, and nothing is asked of the pour's other columns.
@@ -25,6 +26,7 @@ pub proof fn is_assessed_as_if_alone(
   target: Target,
   datum: Datum,
   max_gap: MaxGap,
+  max_spike: MaxSpike?,
   layout: Layout,
   sensor: Size,
   log: [u8],
@@ -35,8 +37,8 @@ pub proof fn is_assessed_as_if_alone(
   require sensor < layout.sensors.size
   require is_log_of(layout.sensors[sensor].probes, ended_lines(log), ended_lines(lone_log))
   require reads_as(log, layout, together), reads_as(lone_log, Layout.plain(), alone)
-  claim pour.assess(target, datum, max_gap, together).sensors[sensor]
-    == pour.assess(target, datum, max_gap, alone).overall
+  claim pour.assess(target, datum, max_gap, max_spike, together).sensors[sensor]
+    == pour.assess(target, datum, max_gap, max_spike, alone).overall
 
   readings_agree(layout.sensors[sensor].probes, ended_lines(log), ended_lines(lone_log))
   prove together[sensor].readings == alone[0].readings

@@ -1,4 +1,4 @@
-// strike --target N --datum D --max-gap G [--sensors LIST] [FILE]
+// strike --target N --datum D --max-gap G [--sensors LIST] [--max-spike S] [FILE]
 //
 // Reads a log of concrete temperatures, and says when the formwork may be struck.
 must only panic explicitly
@@ -170,7 +170,8 @@ spec fn is_verdict(verdict: Verdict) -> Bool {
         identical(file, given.file)
           and layout == given.layout
           and logs.size > 0
-          and verdict == pour.assess(given.target, given.datum, given.max_gap, logs)
+          and verdict
+            == pour.assess(given.target, given.datum, given.max_gap, given.max_spike, logs)
       }
   }
 }
@@ -210,7 +211,7 @@ fn run() -> Verdict {
 
   given = options.parse(Env.args())
   logs = read_log(given.file, given.layout)
-  verdict = pour.assess(given.target, given.datum, given.max_gap, logs)
+  verdict = pour.assess(given.target, given.datum, given.max_gap, given.max_spike, logs)
   io.write_stdout(report(given.layout, verdict)) catch _ { fail Failure.unwritable }
   verdict
 }

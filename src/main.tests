@@ -215,6 +215,67 @@ test "one name gets the longer form, and several columns need the option" with s
   })
 }
 
+const despiked = "--target 30 --datum 0 --max-gap 120 --max-spike 15"
+
+test "a spike counts as a missed reading, so it can leave a gap" with scenarios {
+  with_tool(() => {
+    expect run_command(despiked, "0,10\n60,85\n120,10\n180,10\n240,10\n") == certified("30.0", 180)
+    expect run_command("{usual} --max-spike 15", "0,10\n60,10\n120,85\n180,10\n")
+      == refused("10.0", 60, 180)
+  })
+}
+
+test "the given logs with readings that aren't spikes" with scenarios {
+  with_tool(() => {
+    expect run_command(
+      "--target 100 --datum 0 --max-gap 120 --max-spike 15",
+      "0,10\n60,25\n120,9.99\n180,25.01\n240,10\n",
+    ) == pending("54.9", "511")
+    expect run_command(
+      "--target 200 --datum 0 --max-gap 60 --max-spike 15.5",
+      "0,60\n60,20\n120,2\n180,20\n240,50\n300,50\n360,20\n",
+    ) == pending("182.0", "414")
+    expect run_command(
+      "--target 40 --datum 0 --max-gap 120 --max-spike 15",
+      "0,10\n30,30\n60,\n90,50\n120,\n150,10\n",
+    ) == certified("40.0", 120)
+  })
+}
+
+test "each sensor has its own spikes, in the coldest of its probes" with scenarios {
+  arguments = "--target 40 --datum 0 --max-gap 120 --max-spike 15 --sensors core,edge,-,edge"
+  log = "0,20,10,0,11\n60,85,85,40,12\n120,20,,0,85\n180,20,12,0,13\n240,20,12,0,13\n"
+  with_tool(() => {
+    expect run_command(arguments, log) == governed(certified("40.0", 205), "edge", [
+      "core certified 40.0 strike 120",
+      "edge certified 40.0 strike 205",
+    ])
+  })
+}
+
+test "a spike is still checked, and so is S" with scenarios {
+  with_tool(() => {
+    expect run_command(despiked, "0,10\n60,120.01\n120,10\n") == failed("range 2")
+    expect run_command(despiked, "0,10\n60,85.000\n120,10\n") == failed("malformed 2")
+    expect run_command(despiked, "0,10\n130,85\n120,10\n") == failed("order 3")
+    expect run_command("--target 30 --datum 0 --max-gap 120 --max-spike 0.99", "0,10\n60,10\n")
+      == failed("bad-option")
+  })
+}
+
+test "a log that's cut just after a spike isn't certified by it" with scenarios {
+  with_tool(() => {
+    expect run_command(despiked, "0,10\n60,85\n") == pending("0.0", "180")
+    expect run_command(despiked, "0,10\n60,85\n120,10\n") == pending("20.0", "180")
+    expect run_command(despiked, "0,10\n60,85\n120,85\n") == certified("30.0", 38)
+    expect run_command("{despiked} --sensors a,b", "0,10,40\n60,85,40\n120,,40\n")
+      == governed(pending("0.0", "180"), "a", [
+        "a pending 0.0 estimate 180",
+        "b certified 30.0 strike 45",
+      ])
+  })
+}
+
 // Input that stops being readable part of the way through. The simulated machine can't do that, so
 // these tests give main their own fakes.
 

@@ -1,14 +1,22 @@
-// Reads `--target N --datum D --max-gap G [--sensors LIST] [FILE]`. This doesn't use std/cli, whose
-// grammar differs from the spec's: it takes `--target=N`, `--` and `--help`, and rejects a FILE
-// such as `-x`.
+// Reads `--target N --datum D --max-gap G [--sensors LIST] [--max-spike S] [FILE]`. This doesn't
+// use std/cli, whose grammar differs from the spec's: it takes `--target=N`, `--` and `--help`, and
+// rejects a FILE such as `-x`.
 import system { Setting }
 import ./failure { Failure }
 import ./grammar
 import ./layout { Layout }
 import ./maturity { Datum, MaxGap, Target, units_per_degree_hour }
 import ./numbers
+import ./spikes { MaxSpike }
 
-pub data Options { target: Target, datum: Datum, max_gap: MaxGap, layout: Layout, file: Path? }
+pub data Options {
+  target: Target,
+  datum: Datum,
+  max_gap: MaxGap,
+  max_spike: MaxSpike?,
+  layout: Layout,
+  file: Path?,
+}
 
 // The argument that follows `name` is one for which `is_it` holds.
 spec fn is_given(arguments: [Setting], name: Str, is_it: fn([u8]) -> Bool) -> Bool {
@@ -33,8 +41,17 @@ pub fn parse(arguments: [Setting]) -> Options {
     }
   }
 
+  // Likewise, there's an S exactly when an argument is `--max-spike`.
+  claim if succeeds {
+    if result.max_spike is some(value) {
+      is_given(arguments, "--max-spike", text => grammar.max_spike_in(text) == value)
+    } else {
+      every argument in arguments { argument != "--max-spike" }
+    }
+  }
+
   var target: Target? = none, datum: Datum? = none, max_gap: MaxGap? = none, file: Path? = none
-  var layout: Layout? = none, at = 0
+  var max_spike: MaxSpike? = none, layout: Layout? = none, at = 0
   while arguments.get(at) is some(argument) {
     invariant if target is some(value) {
       is_given(arguments, "--target", text => grammar.target_in(text) == value)
@@ -46,6 +63,12 @@ pub fn parse(arguments: [Setting]) -> Options {
 
     invariant if max_gap is some(value) {
       is_given(arguments, "--max-gap", text => grammar.max_gap_in(text) == value)
+    }
+
+    invariant if max_spike is some(value) {
+      is_given(arguments, "--max-spike", text => grammar.max_spike_in(text) == value)
+    } else {
+      at <= arguments.size and every i in 0..at { arguments[i] != "--max-spike" }
     }
 
     invariant if layout is some(value) {
@@ -60,6 +83,8 @@ pub fn parse(arguments: [Setting]) -> Options {
       datum = parse_datum(take_value(arguments, edit at)) else fail Failure.bad_option
     } else if argument == "--max-gap" and max_gap is none {
       max_gap = parse_max_gap(take_value(arguments, edit at)) else fail Failure.bad_option
+    } else if argument == "--max-spike" and max_spike is none {
+      max_spike = parse_max_spike(take_value(arguments, edit at)) else fail Failure.bad_option
     } else if argument == "--sensors" and layout is none {
       layout = Layout.parse(take_value(arguments, edit at)) else fail Failure.bad_option
     } else if not argument.starts_with("--") and file is none {
@@ -75,6 +100,7 @@ pub fn parse(arguments: [Setting]) -> Options {
     target: target else fail Failure.missing_option,
     datum: datum else fail Failure.missing_option,
     max_gap: max_gap else fail Failure.missing_option,
+    max_spike,
     layout: layout else Layout.plain(),
     file,
   }
@@ -103,4 +129,10 @@ fn parse_max_gap(text: Str) -> MaxGap? {
   claim result == grammar.max_gap_in(text)
 
   MaxGap.of(try numbers.parse_whole(text, 4))
+}
+
+fn parse_max_spike(text: Str) -> MaxSpike? {
+  claim result == grammar.max_spike_in(text)
+
+  MaxSpike.of(try numbers.parse_hundredths(text))
 }

@@ -67,3 +67,21 @@ test "a list of sensors that's wrong, repeated or missing fails as other options
   ) fails Failure.bad_option
   expect parse_words("--target 30 --datum 0 --max-gap 60 --sensors") fails Failure.missing_option
 }
+
+fn max_spike_of(words: Str) -> Int? {
+  parse_words("--target 30 {words} --datum 0 --max-gap 60").max_spike.map(limit => Int(limit))
+}
+
+test "S is optional, has the temperature form, and is from 1 to 100" {
+  expect max_spike_of("") is none
+  expect max_spike_of("--max-spike 1") == 100
+  expect max_spike_of("--max-spike 015.5") == 1550
+  expect max_spike_of("--max-spike 100.00") == 10_000
+}
+
+test "an S that's wrong, repeated or missing fails as other options do" {
+  wrong = each("0.99", "100.01", "-15", "0015", "15.", "--target")
+  expect max_spike_of("--max-spike {wrong}") fails Failure.bad_option
+  expect parse_words("--max-spike 15 --max-spike {each("15", "")}") fails Failure.bad_option
+  expect parse_words("--target 30 --datum 0 --max-gap 60 --max-spike") fails Failure.missing_option
+}

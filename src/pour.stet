@@ -1,18 +1,25 @@
 // Gives a pour one verdict, from the assessments of its sensors.
 import ./maturity { Assessment, Datum, Log, MaxGap, Status, Target }
+import ./spikes { MaxSpike }
 import ./terms { governs, is_pours_assessment, maturity_at_minute, maturity_at_reading }
 
 // `governing` is a position in `sensors`, which are in the order of their logs.
 pub data Verdict { overall: Assessment, governing: Size, sensors: List<Assessment> }
   where governing < sensors.size
 
-pub fn assess(target: Target, datum: Datum, max_gap: MaxGap, logs: [Log]) -> Verdict {
+pub fn assess(
+  target: Target,
+  datum: Datum,
+  max_gap: MaxGap,
+  max_spike: MaxSpike?,
+  logs: [Log],
+) -> Verdict {
   require logs.size > 0
 
   // R13: each sensor is assessed on its own.
   claim result.sensors.size == logs.size
   claim every i, log in logs {
-    result.sensors[i] == maturity.assess(target, datum, max_gap, log.readings, log.last_minute)
+    result.sensors[i] == spikes.assess(target, datum, max_gap, max_spike, log)
   }
 
   // R14 and R15.
@@ -32,7 +39,7 @@ pub fn assess(target: Target, datum: Datum, max_gap: MaxGap, logs: [Log]) -> Ver
     }
   }
 
-  combine(logs.map(log => maturity.assess(target, datum, max_gap, log.readings, log.last_minute)))
+  combine(logs.map(log => spikes.assess(target, datum, max_gap, max_spike, log)))
 }
 
 fn combine(take sensors: List<Assessment>) -> Verdict {

@@ -46,6 +46,6 @@ fn steady(temperature: maturity.Temperature) -> Log {
 test "each sensor is assessed on its own" {
   core = Assessment { status: :certified(60), maturity: 360_000 }
   edge = Assessment { status: :pending(180), maturity: 240_000 }
-  expect assess(360_000, 0, 60, [steady(3000), steady(1000)])
+  expect assess(360_000, 0, 60, none, [steady(3000), steady(1000)])
     == Verdict { overall: edge, governing: 1, sensors: [core, edge] }
 }

@@ -38,12 +38,13 @@ pub fn assess(
 ) -> Assessment {
   limit =
     max_spike else return maturity.assess(target, datum, max_gap, log.readings, log.last_minute)
-  kept = without_spikes(log.readings, limit)
+  var kept = without_spikes(log.readings, limit)
   assessment = maturity.assess(target, datum, max_gap, kept, log.last_minute)
 
   // A certificate is final (P5), so it can't rest on a reading that may yet be left out.
   if assessment.status is :certified(_) and may_end_in_spike(log, limit) {
-    return maturity.assess(target, datum, max_gap, kept[..kept.size - 1], log.last_minute)
+    _ = kept.pop()
+    return maturity.assess(target, datum, max_gap, kept, log.last_minute)
   }
 
   assessment
