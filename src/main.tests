@@ -835,3 +835,54 @@ test "wherever a pour's log is cut, what's left gets the whole log's certificate
     if outcome.exit_code == 0 or size == log.size { expect outcome == whole }
   }
 }
+
+// Some of the samples above have `--max-spike`. These all do, and are full of spikes.
+
+test "a spiky log matches the model after each line, and keeps any certificate (P5)" (seed: u64)
+    with Fs, Disk, FileInfo, FileControl = FakeDisk.new() {
+  var rng = random.new(seed), certificate: CommandResult? = none
+  sample = samples.spiky_pour(edit rng)
+  for count in 0..=sample.lines.size {
+    outcome = run_on_input(sample.arguments(), log_of(sample.lines[..count]))
+    expect outcome == sample.settings.pour_verdict(sample.list, sample.rows[..count])
+    if certificate is some(first) { expect outcome == first }
+    if outcome.exit_code == 0 { certificate = outcome }
+  }
+}
+
+fn strike_in(outcome: CommandResult) -> Int? {
+  (try (try outcome.stdout.lines().get(2)).strip_prefix("strike ")).to_int()
+}
+
+test "the option never brings a strike minute forward, or earns a certificate (P12)" (seed: u64)
+    with Fs, Disk, FileInfo, FileControl = FakeDisk.new() {
+  var rng = random.new(seed)
+  for _ in 0..10 {
+    sample = samples.spiky_pour(edit rng)
+    log = log_of(sample.lines)
+    strike = strike_in(run_on_input(sample.arguments(), log)) else continue
+
+    var words = sample.arguments().words().list()
+    at = words.find("--max-spike") else panic("it has the option")
+    words.remove_range(at, at + 2)
+    expect strike_in(run_on_input(words.join(" "), log)) is some(plain) and plain <= strike
+  }
+}
+
+test "in those logs, spikes and hot last readings lead to every status that they can" {
+  var rng = random.new(1), reached = Set<Text>()
+  for _ in 0..3000 {
+    sample = samples.spiky_pour(edit rng)
+    entries = model.entries_of("a", sample.list, sample.rows)
+    blanked = model.blanked(entries, sample.settings.max_spike else panic("it has the option"))
+    outcome = sample.settings.verdict(entries)
+    if outcome != sample.settings.summed(blanked) {
+      reached.add("held back, {outcome.exit_code}")
+    } else if outcome != sample.settings.summed(entries) {
+      reached.add("spike, {outcome.exit_code}")
+    }
+  }
+
+  expect reached.keys().sorted()
+    == ["held back, 1", "held back, 3", "spike, 0", "spike, 1", "spike, 3"]
+}

@@ -27,8 +27,8 @@ pub fn failed(message: Str) -> CommandResult {
   CommandResult { exit_code: 2, stderr: "error: {message}\n" }
 }
 
-// The target is in °C·h, and the datum and all temperatures are in hundredths of °C.
-pub data Settings { target: Int, datum: Int, max_gap: Int }
+// The target is in °C·h, and the datum, S and all temperatures are in hundredths of °C.
+pub data Settings { target: Int, datum: Int, max_gap: Int, max_spike: Int? = none }
 
 // A minute and its temperature, which is none for a missed reading.
 pub type Entry = (Int, Int?)
@@ -38,8 +38,32 @@ pub type Row = (Int, List<Int?>)
 
 fn tenths_text(units: Int) -> Text { "{units / 12_000}.{units % 12_000 / 1200}" }
 
-// R1 to R8 and R10 on a valid log, a minute at a time and with no division.
+// R16 and R17: the log as the engineer would leave it, having blanked its spikes by hand.
+pub fn blanked(entries: [Entry], max_spike: Int) -> List<Entry> {
+  List.filled_by(entries.size, i => {
+    (minute, measured) = entries[i]
+    before = entries[..i].filter_map(entry => entry.1).last() else return entries[i]
+    after = entries[i + 1..].filter_map(entry => entry.1).first() else return entries[i]
+    is_spike = measured is some(temperature) and temperature > max(before, after) + max_spike
+    (minute, if is_spike { none } else { measured })
+  })
+}
+
+// One sensor's outcome on a valid log. For R18, a certificate has to do without any reading that
+// the coldest possible next line would turn into a spike.
 pub fn Settings.verdict(self, entries: [Entry]) -> CommandResult {
+  max_spike = @max_spike else return @summed(entries)
+  outcome = @summed(blanked(entries, max_spike))
+  if outcome.exit_code != 0 { return outcome }
+
+  next_minute = entries[entries.size - 1].0 + 1
+  if next_minute > 1_000_000 { return outcome }
+  coldest: Entry = (next_minute, -5000)
+  @summed(blanked(entries + [coldest], max_spike)[..entries.size])
+}
+
+// R1 to R8 and R10 on a valid log, a minute at a time and with no division.
+pub fn Settings.summed(self, entries: [Entry]) -> CommandResult {
   var previous: (Int, Int)? = none, units = 0
   for (minute, measured) in entries {
     temperature = measured else continue
@@ -95,7 +119,7 @@ data Alone { name: Text, outcome: CommandResult, status: Text, maturity: Text, t
 // The third line's first number. For `estimate none`, it's later than any minute.
 fn Alone.minute(self) -> Int { @third_line.words().list()[1].to_int() else Int.max_value() }
 
-// R11 to R15 on a valid log.
+// R11 to R18 on a valid log.
 pub fn Settings.pour_verdict(self, list: [Text], rows: [Row]) -> CommandResult {
   var sensors = List<Alone>()
   for name in names_in(list) {
@@ -203,6 +227,7 @@ fn option_value(name: Str, text: Str) -> Int? {
   (allowed, divisor, low, high) = match name {
     "--target" => (target_shapes, 100, 1, 100_000)
     "--datum" => (temperature_shapes, 1, -2000, 2000)
+    "--max-spike" => (temperature_shapes, 1, 100, 10_000)
     else => (max_gap_shapes, 100, 1, 1440)
   }
 
@@ -237,7 +262,8 @@ pub fn run(arguments: [Text], files: Map<Text, Text>, input: Str) -> CommandResu
       values[name] = option_value(name, argument) else return failed("bad-option")
     } else if argument == "--sensors" and list.is_empty() {
       open_option = argument
-    } else if argument is "--target" | "--datum" | "--max-gap" and not values.has(argument) {
+    } else if argument is "--target" | "--datum" | "--max-gap" | "--max-spike"
+        and not values.has(argument) {
       open_option = argument
     } else if argument.starts_with("--") or file is not none {
       return failed("bad-option")
@@ -251,6 +277,7 @@ pub fn run(arguments: [Text], files: Map<Text, Text>, input: Str) -> CommandResu
     target: values.get("--target") else return failed("missing-option"),
     datum: values.get("--datum") else return failed("missing-option"),
     max_gap: values.get("--max-gap") else return failed("missing-option"),
+    max_spike: values.get("--max-spike"),
   }
 
   name = file else return settings.outcome(input, list)

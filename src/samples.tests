@@ -55,6 +55,10 @@ fn arguments_for(edit rng: Rng, settings: Settings) -> Text {
     "--datum {temperature_text(edit rng, settings.datum)}",
     "--max-gap {whole_text(edit rng, settings.max_gap, 4)}",
   ]
+  if settings.max_spike is some(limit) {
+    options.push("--max-spike {temperature_text(edit rng, limit)}")
+  }
+
   rng.shuffle(edit options)
   options.join(" ")
 }
@@ -75,6 +79,7 @@ fn any_settings(edit rng: Rng) -> Settings {
     target: number_in(edit rng, 1, 100_000),
     datum: number_in(edit rng, -2000, 2000),
     max_gap: number_in(edit rng, 1, 1440),
+    max_spike: if rng.chance(0.3) { number_in(edit rng, 100, 10_000) } else { none },
   }
 }
 
@@ -147,6 +152,34 @@ pub fn valid_pour(edit rng: Rng) -> Pour {
   }
 
   rows = List.filled_by(minutes.size, i => (minutes[i], columns.map(column => column[i])))
+  lines = rows.map(((minute, fields)) => line_of(edit rng, minute, fields))
+  Pour { settings, options: arguments_for(edit rng, settings), list, rows, lines }
+}
+
+// A pour with `--max-spike`, whose temperatures differ by about S or twice that, so that spikes and
+// near misses are both common. Some of these logs end at the last minute allowed.
+pub fn spiky_pour(edit rng: Rng) -> Pour {
+  max_spike = number_in(edit rng, 100, 5000)
+  settings = Settings {
+    target: rng.between(1, 150),
+    datum: number_in(edit rng, -2000, 2000),
+    max_gap: rng.between(60, 240),
+    max_spike,
+  }
+
+  list = any_list(edit rng).first_items(3).filter(entry => entry != "-") + ["a"]
+  size = rng.between(1, 12)
+  start = if rng.chance(0.2) { 1_000_000 - 60 * (size - 1) } else { 0 }
+  rows = List.filled_by(
+    size,
+    i => (
+      start + 60 * i,
+      list.map(_ => {
+        steps = [0, 0, 0, 1, 1, 2][rng.below(6)]
+        if rng.chance(0.15) { none } else { some(900 + steps * max_spike + rng.between(-1, 1)) }
+      }),
+    ),
+  )
   lines = rows.map(((minute, fields)) => line_of(edit rng, minute, fields))
   Pour { settings, options: arguments_for(edit rng, settings), list, rows, lines }
 }
@@ -236,7 +269,8 @@ pub fn disturbed_log(edit rng: Rng, readings: [Text]) -> List<u8> {
 const odd_arguments: List<Text> = [
   "--target", "--datum", "--max-gap", "--", "--Target", "--max", "--target=5", "-target", "", "-",
   "log", "absent", "0", "1", "-1", "1.5", "20", "20.01", "-20", "-20.01", "0020", "1440", "1441",
-  "00060", "100000", "100001", "0000030", "+1", " 1", "--sensors",
+  "00060", "100000", "100001", "0000030", "+1", " 1", "--sensors", "--max-spike", "0.99", "100",
+  "100.01",
 ]
 
 const odd_lists: List<Text> = [
