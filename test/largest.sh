@@ -1,6 +1,6 @@
 #!/bin/sh
 # Runs the built program, $PROGRAM, on a reading for every minute allowed, on very long lines, and
-# on a pour of 16 sensors.
+# on a pour of 16 sensors, with and without spikes.
 set -eu
 
 # check CODE OUTPUT ARGUMENT... compares the exit code, and both streams together.
@@ -57,3 +57,15 @@ check 0 "${summary}governs a\nsensor a certified 100000.0 strike 1000000\n" \
 
 { printf 0; long_run_of ,; echo; } |
   check 2 'error: malformed 1\n' --target 20 --datum 0 --max-gap 60 --sensors "$names"
+
+# As many spikes as 16 sensors can have. Without them, each is 6 °C above the datum throughout.
+awk 'BEGIN {
+  for (column = 1; column <= 16; column++) { cold = cold ",-001.00"; hot = hot ",120.00" }
+  for (minute = 0; minute <= 1000000; minute++) printf "%07d%s\r\n", minute, minute % 2 ? hot : cold
+}' > log
+expected_lines=$(
+  printf 'status certified\nmaturity 100000.0\nstrike 1000000\ngoverns north-edge-00001\n'
+  seq -f 'sensor north-edge-%05g certified 100000.0 strike 1000000' 16
+)
+check 0 "$expected_lines\n" \
+  --target 100000 --datum -7 --max-gap 2 --max-spike 100 --sensors "$names" log
