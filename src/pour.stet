@@ -1,7 +1,8 @@
 // Gives a pour one verdict, from the assessments of its sensors.
-import ./maturity { Assessment, Datum, Log, MaxGap, Status, Target }
+import ./maturity { Assessment, Datum, Log, MaxGap, Minute, Readings, Status, Target }
+import ./never_sooner { sensor_is_never_sooner }
 import ./spikes { MaxSpike }
-import ./terms { governs, is_pours_assessment, maturity_at_minute, maturity_at_reading }
+import ./terms { governs, is_pours_assessment, is_ready_by }
 
 // `governing` is a position in `sensors`, which are in the order of their logs.
 pub data Verdict { overall: Assessment, governing: Size, sensors: List<Assessment> }
@@ -27,19 +28,29 @@ pub fn assess(
   claim is_pours_assessment(result.sensors, result.governing, result.overall)
 
   // The harm (P9): at the strike minute no sensor is short of the target, and none had a gap before
-  // it got there.
+  // it got there. That holds of its readings both with and without any spikes.
   claim if result.overall.status is :certified(strike) {
     every log in logs {
-      maturity_at_minute(log.readings, datum, strike) >= target
-        and every i in 0..log.readings.size - 1 {
-          if terms.length(log.readings, i) > max_gap {
-            maturity_at_reading(log.readings, datum, i) >= target
-          }
+      is_ready_by(log.readings, target, datum, max_gap, strike)
+        and if max_spike is some(limit) {
+          is_ready_by(spikes.without_spikes(log.readings, limit), target, datum, max_gap, strike)
         }
     }
   }
 
-  combine(logs.map(log => spikes.assess(target, datum, max_gap, max_spike, log)))
+  verdict = combine(logs.map(log => spikes.assess(target, datum, max_gap, max_spike, log)))
+  if verdict.overall.status is :certified(strike) {
+    prove every log in logs {
+      is_ready_by(log.readings, target, datum, max_gap, strike)
+        and if max_spike is some(limit) {
+          is_ready_by(spikes.without_spikes(log.readings, limit), target, datum, max_gap, strike)
+        }
+    } by {
+      sensor_is_ready(target, datum, max_gap, max_spike, log, strike)
+    }
+  }
+
+  verdict
 }
 
 fn combine(take sensors: List<Assessment>) -> Verdict {
@@ -84,4 +95,45 @@ fn no_earlier_than_strikes(estimate: Int, sensors: [Assessment]) -> Int {
   }
 
   latest
+}
+
+proof fn sensor_is_ready(
+  target: Target,
+  datum: Datum,
+  max_gap: MaxGap,
+  max_spike: MaxSpike?,
+  log: Log,
+  minute: Minute,
+) {
+  claim if spikes.assess(target, datum, max_gap, max_spike, log).status is :certified(strike)
+      and strike <= minute {
+    is_ready_by(log.readings, target, datum, max_gap, minute)
+      and if max_spike is some(limit) {
+        is_ready_by(spikes.without_spikes(log.readings, limit), target, datum, max_gap, minute)
+      }
+  }
+
+  readings_are_ready(target, datum, max_gap, log.readings, log.last_minute, minute)
+  if max_spike is some(limit) {
+    sensor_is_never_sooner(target, datum, max_gap, limit, log)
+    kept = spikes.without_spikes(log.readings, limit)
+    readings_are_ready(target, datum, max_gap, kept, log.last_minute, minute)
+  }
+}
+
+proof fn readings_are_ready(
+  target: Target,
+  datum: Datum,
+  max_gap: MaxGap,
+  readings: Readings,
+  last_minute: Minute,
+  minute: Minute,
+) {
+  claim if maturity.assess(target, datum, max_gap, readings, last_minute).status
+        is :certified(strike)
+      and strike <= minute {
+    is_ready_by(readings, target, datum, max_gap, minute)
+  }
+
+  terms.never_falls(readings, datum, minute)
 }

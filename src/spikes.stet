@@ -1,5 +1,6 @@
 // Leaves a probe's one-off hot readings out of its sensor's assessment.
 import ./maturity { Assessment, Datum, Log, MaxGap, Reading, Readings, Target, max_minute }
+import ./terms { kept_among_first, may_become_spike }
 
 pub type MaxSpike = Int where 100 <= it <= 10_000  // hundredths of °C
 
@@ -9,8 +10,14 @@ fn is_far_warmer(reading: Reading, neighbour: Reading, max_spike: MaxSpike) -> B
 
 // Neighbours come from `readings` and not from `kept`, so one spike never makes another (R16).
 pub fn without_spikes(readings: Readings, max_spike: MaxSpike) -> Readings {
+  claim result == kept_among_first(readings, max_spike, readings.size)
+  claim result[result.size - 1] == readings[readings.size - 1]
+  claim if readings.size > 1 { result.size > 1 }
+
   var kept = List<Reading>()
   for i, reading in readings {
+    invariant kept == kept_among_first(readings, max_spike, i)
+
     is_spike = 0 < i < readings.size - 1
       and is_far_warmer(reading, readings[i - 1], max_spike)
       and is_far_warmer(reading, readings[i + 1], max_spike)
@@ -36,6 +43,25 @@ pub fn assess(
   max_spike: MaxSpike?,
   log: Log,
 ) -> Assessment {
+  claim if max_spike is none {
+    result == maturity.assess(target, datum, max_gap, log.readings, log.last_minute)
+  }
+
+  // R17 and R18.
+  claim if max_spike is some(limit) {
+    kept = without_spikes(log.readings, limit)
+    with_last = maturity.assess(target, datum, max_gap, kept, log.last_minute)
+    if with_last.status is :certified(_)
+        and may_become_spike(log.readings, limit, log.last_minute) {
+      result == maturity.assess(target, datum, max_gap, kept[..kept.size - 1], log.last_minute)
+    } else {
+      result == with_last
+    }
+  }
+
+  // The harm (P8): leaving readings out never hides a dead sensor.
+  claim if result.status is :pending(_) { terms.silence(log.readings, log.last_minute) <= max_gap }
+
   limit =
     max_spike else return maturity.assess(target, datum, max_gap, log.readings, log.last_minute)
   var kept = without_spikes(log.readings, limit)

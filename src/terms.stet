@@ -98,6 +98,19 @@ pub spec fn maturity_at_minute(readings: [Reading], datum: Int, minute: Int) -> 
   maturity_at_minute(readings, datum, minute - 1) + rate_during(readings, datum, minute - 1)
 }
 
+// P9: the target is reached by `minute`, and there was no gap before it was.
+pub spec fn is_ready_by(
+  readings: [Reading],
+  target: Int,
+  datum: Int,
+  max_gap: Int,
+  minute: Int,
+) -> Bool {
+  maturity_at_minute(readings, datum, minute) >= target and every i in 0..readings.size - 1 {
+    if length(readings, i) > max_gap { maturity_at_reading(readings, datum, i) >= target }
+  }
+}
+
 // R14: sensor `at` governs the pour. Of two that tie, the first does.
 pub spec fn governs(sensors: [Assessment], at: Int) -> Bool {
   0 <= at < sensors.size and every i, other in sensors {
@@ -136,6 +149,31 @@ pub spec fn is_pours_assessment(sensors: [Assessment], governing: Int, pour: Ass
       or any sensor in sensors { sensor.status is :certified(strike) and strike == estimate })
 }
 
+// R16: reading i is more than S warmer than both the one before it and the one after it.
+pub spec fn is_spike(readings: [Reading], max_spike: Int, i: Int) -> Bool {
+  0 < i < readings.size - 1
+    and readings[i].temperature > readings[i - 1].temperature + max_spike
+    and readings[i].temperature > readings[i + 1].temperature + max_spike
+}
+
+// R17: those of the first n readings that aren't spikes, in order.
+pub spec fn kept_among_first(readings: [Reading], max_spike: Int, n: Int) -> [Reading] {
+  require n <= readings.size
+  decreases n
+
+  if n <= 0 { return [] }
+  earlier = kept_among_first(readings, max_spike, n - 1)
+  if is_spike(readings, max_spike, n - 1) { earlier } else { earlier + [readings[n - 1]] }
+}
+
+// R18: one more reading could make the last a spike.
+pub spec fn may_become_spike(readings: [Reading], max_spike: Int, last_minute: Int) -> Bool {
+  readings.size > 1
+    and readings[readings.size - 1].temperature
+      > readings[readings.size - 2].temperature + max_spike
+    and last_minute < 1_000_000
+}
+
 spec fn is_rising(readings: [Reading]) -> Bool {
   every i in 1..readings.size { readings[i - 1].minute < readings[i].minute }
 }
@@ -158,7 +196,7 @@ pub proof fn sums_agree(readings: [Reading], datum: Int, i: Int, minute: Int) {
   }
 }
 
-proof fn starts_at_zero(readings: [Reading], datum: Int, minute: Int) {
+pub proof fn starts_at_zero(readings: [Reading], datum: Int, minute: Int) {
   require is_rising(readings), readings.size > 0, minute <= readings[0].minute
   claim maturity_at_minute(readings, datum, minute) == 0
 }
