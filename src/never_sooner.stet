@@ -1,9 +1,35 @@
 // Proves P12, which compares two runs on one log: one with `--max-spike`, and one without.
 import ./later_readings { certificate_stays, kept_grow }
 import ./maturity { Datum, Log, MaxGap, Minute, Reading, Readings, Target }
+import ./pour
 import ./spikes { MaxSpike, without_spikes }
 import ./terms {
   is_spike, kept_among_first, maturity_at_minute, may_become_spike, rate, rate_during,
+}
+
+// The harm: a pour that's certified with the option is certified without it, and no later.
+pub proof fn pour_is_never_sooner(
+  target: Target,
+  datum: Datum,
+  max_gap: MaxGap,
+  max_spike: MaxSpike,
+  logs: [Log],
+) {
+  require logs.size > 0
+
+  spec with_option = pour.assess(target, datum, max_gap, max_spike, logs)
+  spec plain = pour.assess(target, datum, max_gap, none, logs)
+  claim if with_option.overall.status is :certified(strike) {
+    plain.overall.status is :certified(plain_strike) and plain_strike <= strike
+  }
+
+  prove every i in 0..logs.size {
+    if with_option.sensors[i].status is :certified(strike) {
+      plain.sensors[i].status is :certified(plain_strike) and plain_strike <= strike
+    }
+  } by {
+    sensor_is_never_sooner(target, datum, max_gap, max_spike, logs[i])
+  }
 }
 
 // A sensor's certificate is that of its readings without their spikes, and all of its readings

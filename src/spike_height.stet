@@ -1,0 +1,40 @@
+// Proves P11, which compares two runs whose logs differ only in how hot their spikes are.
+import ./maturity { Datum, Log, MaxGap, Reading, Target }
+import ./spikes { MaxSpike, without_spikes }
+import ./terms { is_spike, kept_among_first }
+
+// Each reading is the same in both, or is a spike in both.
+spec fn differ_only_in_spikes(one: [Reading], other: [Reading], max_spike: Int) -> Bool {
+  one.size == other.size and every i in 0..one.size {
+    one[i] == other[i] or (is_spike(one, max_spike, i) and is_spike(other, max_spike, i))
+  }
+}
+
+// The harm: no change to a spike's temperature changes a maturity, a strike minute or an estimate.
+pub proof fn counts_for_nothing(
+  target: Target,
+  datum: Datum,
+  max_gap: MaxGap,
+  max_spike: MaxSpike,
+  one: Log,
+  other: Log,
+) {
+  require differ_only_in_spikes(one.readings, other.readings, max_spike)
+  require one.last_minute == other.last_minute
+  claim spikes.assess(target, datum, max_gap, max_spike, one)
+    == spikes.assess(target, datum, max_gap, max_spike, other)
+
+  same_are_kept(one.readings, other.readings, max_spike, one.readings.size)
+  prove without_spikes(one.readings, max_spike) == without_spikes(other.readings, max_spike)
+}
+
+proof fn same_are_kept(one: [Reading], other: [Reading], max_spike: MaxSpike, n: Int) {
+  require differ_only_in_spikes(one, other, max_spike), 0 <= n <= one.size
+  decreases n
+  claim kept_among_first(one, max_spike, n) == kept_among_first(other, max_spike, n)
+
+  if n > 0 {
+    same_are_kept(one, other, max_spike, n - 1)
+    prove is_spike(one, max_spike, n - 1) == is_spike(other, max_spike, n - 1)
+  }
+}
