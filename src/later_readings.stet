@@ -35,7 +35,6 @@ pub proof fn certificate_is_final(
     kept_grow(whole.readings, limit, count, whole.readings.size)
     certificate_stays(target, datum, max_gap, settled, part.last_minute, all, whole.last_minute)
     if may_become_spike(whole.readings, limit, whole.last_minute) {
-      kept_grow(whole.readings, limit, count, whole.readings.size - 1)
       certificate_stays(
         target,
         datum,

@@ -99,14 +99,15 @@ proof fn interval_is_kept(all: Readings, kept: Readings, max_spike: MaxSpike, i:
   require kept == kept_among_first(all, max_spike, all.size), 0 <= i < all.size - 1
   claim is_within(all, i, kept, kept_among_first(all, max_spike, i + 1).size - 1)
 
+  // An end of the interval that's a spike gives way to the reading beyond it.
   from = if is_spike(all, max_spike, i) { i - 1 } else { i }
   to = if is_spike(all, max_spike, i + 1) { i + 2 } else { i + 1 }
   j = kept_among_first(all, max_spike, from).size
-  prove kept_among_first(all, max_spike, i + 1)
-    == kept_among_first(all, max_spike, from) + [all[from]]
-  prove kept_among_first(all, max_spike, to + 1)
-    == kept_among_first(all, max_spike, i + 1) + [all[to]]
+
+  // Later readings only add to those that are kept, so these two stay side by side.
   kept_grow(all, max_spike, to + 1, all.size)
+
+  // They're the ends of the interval that holds it.
   prove kept[j] == all[from] and kept[j + 1] == all[to]
 }
 
@@ -131,7 +132,6 @@ proof fn colder_is_never_sooner(
     i = interval_at(all, strike - 1)
     terms.sums_agree(all, datum, i, strike)
     prove terms.is_unbroken_to(all, max_gap, i + 1)
-    prove terms.maturity_at_reading(all, datum, i + 1) >= target
   }
 }
 

@@ -134,6 +134,4 @@ proof fn readings_are_ready(
       and strike <= minute {
     is_ready_by(readings, target, datum, max_gap, minute)
   }
-
-  terms.never_falls(readings, datum, minute)
 }

@@ -1,6 +1,6 @@
 // Proves P11, which compares two runs whose logs differ only in how hot their spikes are.
 import ./maturity { Datum, Log, MaxGap, Reading, Target }
-import ./spikes { MaxSpike, without_spikes }
+import ./spikes { MaxSpike }
 import ./terms { is_spike, kept_among_first }
 
 // Each reading is the same in both, or is a spike in both.
@@ -25,7 +25,6 @@ pub proof fn counts_for_nothing(
     == spikes.assess(target, datum, max_gap, max_spike, other)
 
   same_are_kept(one.readings, other.readings, max_spike, one.readings.size)
-  prove without_spikes(one.readings, max_spike) == without_spikes(other.readings, max_spike)
 }
 
 proof fn same_are_kept(one: [Reading], other: [Reading], max_spike: MaxSpike, n: Int) {
@@ -33,8 +32,5 @@ proof fn same_are_kept(one: [Reading], other: [Reading], max_spike: MaxSpike, n:
   decreases n
   claim kept_among_first(one, max_spike, n) == kept_among_first(other, max_spike, n)
 
-  if n > 0 {
-    same_are_kept(one, other, max_spike, n - 1)
-    prove is_spike(one, max_spike, n - 1) == is_spike(other, max_spike, n - 1)
-  }
+  if n > 0 { same_are_kept(one, other, max_spike, n - 1) }
 }

@@ -16,8 +16,6 @@ pub fn without_spikes(readings: Readings, max_spike: MaxSpike) -> Readings {
 
   var kept = List<Reading>()
   for i, reading in readings {
-    invariant kept == kept_among_first(readings, max_spike, i)
-
     is_spike = 0 < i < readings.size - 1
       and is_far_warmer(reading, readings[i - 1], max_spike)
       and is_far_warmer(reading, readings[i + 1], max_spike)
