@@ -3,7 +3,7 @@
 Reads a log of concrete temperatures, sums its Nurse-Saul maturity (ASTM C1074), and certifies the minute at which the formwork may be struck. It refuses to certify across a sensor gap that's longer than allowed, and refuses to give an estimate once missed readings have run on for longer than that. A pour with several sensors gets one verdict, which its slowest spot decides. SPEC.md has the exact rules, and NOTES.md the choices made where it's silent.
 
 ## Running it
-`stet build` writes the program to tmp/main. It takes `--target N --datum D --max-gap G [--sensors LIST] [FILE]`, in °C·h, °C and minutes, and reads `MINUTE,TEMPERATURE` lines from FILE or standard input.
+`stet build` writes the program to tmp/main. It takes `--target N --datum D --max-gap G [--sensors LIST] [--max-spike S] [FILE]`, with N in °C·h, D and S in °C and G in minutes, and reads `MINUTE,TEMPERATURE` lines from FILE or standard input.
 
     $ printf '0,20\n60,20\n120,20\n' | tmp/main --target 30 --datum 0 --max-gap 60
     status certified
@@ -32,6 +32,20 @@ Each sensor is assessed on its own, at the coldest of its probes that gave a rea
 
 Every line needs a field for each column, even an empty one. `error: empty edge` means that the sensor `edge` has no reading at all.
 
+### Leaving out one-off hot readings
+With `--max-spike S`, from 1 to 100 °C, a reading that's more than S warmer than both its sensor's real reading before it and the one after it is a spike, and counts as a missed reading. Without the option, the 85 here would give `strike 38`:
+
+    $ printf '0,10\n60,85\n120,10\n180,10\n' | tmp/main --target 30 --datum 0 --max-gap 120 --max-spike 15
+    status certified
+    maturity 30.0
+    strike 180
+
+**G must be at least twice the logging interval for a log to get past a spike.** Otherwise the missed reading leaves a gap: with `--max-gap 60` this log is refused, with `gap 0 120`.
+
+A sensor's first reading, a cold dip and two equally hot readings in a row aren't spikes, and the output doesn't list those that are. With `--sensors`, each sensor has its own spikes, in the coldest of its probes.
+
+A last reading that's more than S warmer than the one before may yet turn out to be a spike. If it would earn a certificate, it counts as missed until the next real reading, so run again then. If it wouldn't, it counts as usual, so a pending maturity and estimate that rest on it may be too hopeful.
+
 ### If it says `unfinished`
 `error: unfinished 7` means that line 7, the last, has no line break (LF) after it. Such a line may have been cut short, as `60,-1` from `60,-15`, so the log gets no verdict.
 - If you typed the log, check that its last line is complete, press Enter at the end of that line, and save it. At a terminal, press Enter before Ctrl-D.
@@ -55,22 +69,27 @@ The claims are stated in the terms of src/terms.stet and src/grammar.stet, which
 - It's pending exactly when there's no such gap and the target isn't reached. The estimate is the first later minute at which the last temperature, if it held, would reach the target. There's none exactly when that temperature is no warmer than the datum (P4).
 - The maturity that it gives is that at the strike minute, the start of the gap or the last real reading.
 
-**A pour's verdict** (src/pour.stet), for any sensors' readings:
+**Spikes** (src/spikes.stet), for any readings and any S:
+- Without `--max-spike`, a sensor gets that assessment of all its readings. With it, just the spikes are left out (R16, R17), and the last reading too if it may yet become one and the sensor would be certified with it (R18).
+- However hot a spike is, so long as it's a spike, its sensor gets the same assessment (P11, src/spike_height.stet).
+- A sensor or a pour that's certified with the option is certified without it, and no later (P12, src/never_sooner.stet).
+
+**A pour's verdict** (src/pour.stet), for any sensors' readings, with or without `--max-spike`:
 - Each sensor gets that assessment of its own readings. The governing sensor, ties included, and the pour's status, maturity and third line are those of R14 and R15.
-- A pour is never certified for a minute at which any of its sensors is short of the target, or across a gap that any of them had before reaching it (P9).
+- A pour is never certified for a minute at which any of its sensors is short of the target, or across a gap that any of them had before reaching it (P9). With `--max-spike`, that holds both with the spikes counted and with them left out.
 - A pour's estimate is never earlier than any sensor's estimate or strike minute.
 - If a pour's log and a plain log of one of its sensors, line for line, are both accepted, that sensor gets the same assessment from each, whatever the other columns hold (P10, src/lone_sensor.stet). A fault in any column, or another sensor with no reading, fails the whole run.
 
 **The log** (`read_log` in src/main.stet, and src/sensor_log.stet), for any bytes, however they arrive:
 - It's `unreadable` if the input can't be opened or a read of it fails, whatever was read before. The only other cause is a file that changes while it's read.
-- If it isn't `unreadable`, a valid log is accepted, and each sensor's `assess` gets exactly that sensor's readings, with none lost, added, changed or moved, and the minute of the log's last reading, missed or not. A reading is the coldest of the sensor's fields that aren't empty.
+- If it isn't `unreadable`, a valid log is accepted, and gives exactly each sensor's readings, with none lost, added, changed or moved, and the minute of the log's last reading, missed or not. Any spikes are left out after that. A reading is the coldest of the sensor's fields that aren't empty.
 - Any other log fails with its first fault and that line's number, or as `empty` if it has no fault and a sensor has no readings, with the first such sensor's name. A last line with no LF, unless it's ignored, has the fault `unfinished`, and is never read as a reading.
 
 **A log that's cut short** (src/cut_log.stet):
-- Wherever a valid log is cut, what's left gets either the whole log's certificate or none (P7). For a pour, that includes the governing sensor and each sensor's line. It may still be pending or refused where the whole log isn't.
+- Wherever a valid log is cut, what's left gets either the whole log's certificate or none (P7), with or without `--max-spike`. For a pour, that includes the governing sensor and each sensor's line. It may still be pending or refused where the whole log isn't.
 
 **The settings** (src/options.stet and src/layout.stet):
-- If the command line is accepted, the target, the datum and G are each the value of an argument that follows the option's name, and have the spec's form and range.
+- If the command line is accepted, the target, the datum and G are each the value of an argument that follows the option's name, and have the spec's form and range. So is S, and there's none exactly when no argument is `--max-spike`.
 - If it's accepted and has `--sensors`, the sensors are the names in the LIST that follows, in order of first appearance, and each has just the columns with its name. Otherwise there's one column and one sensor.
 - A LIST is accepted exactly when it has the spec's form.
 
@@ -90,10 +109,11 @@ The claims are stated in the terms of src/terms.stet and src/grammar.stet, which
 - The words on standard error.
 - That a broken stream, a bad block or a file that's cut short shows up as a failed read (src/main.tests, and test/broken_input.sh on a real terminal).
 - That a file that's overwritten while it's read gets the outcome of one whole version or is `unreadable`, and that whole lines added by a logger don't make a run fail. "Replacing a log" says which changes can't be seen.
-- Later readings don't change a certificate (P5), and comments, empty lines and CRLF don't change the output (P6), for a plain log or a pour.
-- A log with a reading for each of the million minutes, in one column and in 16, and lines of 100 MB (test/largest.sh).
+- Later readings don't change a certificate (P5), and comments, empty lines and CRLF don't change the output (P6), for a plain log or a pour, with or without `--max-spike`.
+- That a hot last reading doesn't hold up a certificate that was earned before it.
+- A log with a reading for each of the million minutes, in one column and in 16, with a spike at every other minute too, and lines of 100 MB (test/largest.sh).
 
-Whole runs are also compared with a slow model (src/model.tests), on generated settings, logs and pours from the whole of the spec's limits, and on logs and command lines with faults.
+Whole runs are also compared with a slow model (src/model.tests), on generated settings, logs and pours from the whole of the spec's limits, on logs full of spikes, and on logs and command lines with faults.
 
 ## What's checked in other ways
 - The compiler checks that the program uses only its arguments, the reading of files and the standard streams.
