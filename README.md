@@ -57,28 +57,28 @@ To replace a log, write a new file and rename it over the old one, as in `cp new
 A logger may add lines during a run. A log that's overwritten during one is read again or is `unreadable`, but only if the change can be seen. These can't, so parts of two logs may be assessed as one:
 - a change that keeps the file's size and modification time, as two writes within 2 s on a FAT card can
 - a write that stalls for the whole of a pass over the file
-- any change behind standard input that's a pipe, is partly read already or is open for writing too
+- any change behind a pipe, or behind standard input that's partly read already or is open for writing too
 
 ## What's proved
-The claims are stated in the terms of src/terms.stet and src/grammar.stet, which are written from the spec and call none of the code.
+The claims are stated in the terms of src/terms.stet and src/grammar.stet, which are written from the spec and call none of the code. Numbers such as P1 and R16 are SPEC.md's. A gap is more than G minutes between two real readings, and a real reading is one that isn't missed.
 
 **A sensor's assessment** (`assess` in src/maturity.stet), for every list of readings within the spec's limits:
-- It certifies exactly when the target is reached before any gap that's too long (P1).
-- The strike minute is the first at which maturity, summed minute by minute, reaches the target (P2). It's never later than the last real reading, and no gap that's too long starts before it.
-- It refuses exactly when the first such gap starts short of the target, and it names that gap. Missed readings that run on for more than G minutes after the last real one are such a gap too, which ends at the last of them (P3).
-- It's pending exactly when there's no such gap and the target isn't reached. The estimate is the first later minute at which the last temperature, if it held, would reach the target. There's none exactly when that temperature is no warmer than the datum (P4).
+- It certifies exactly when the target is reached before any gap (P1).
+- The strike minute is the first at which maturity, summed minute by minute, reaches the target (P2). It's never later than the last real reading, and no gap starts before it.
+- It refuses exactly when the first gap starts short of the target, and it names that gap. Missed readings that run on for more than G minutes after the last real one are a gap too, which ends at the last of them (P3).
+- It's pending exactly when there's no gap and the target isn't reached. The estimate is the first minute at which the target would be reached if the last real reading's temperature held. The log may already be past that minute. There's no estimate exactly when that temperature is no warmer than the datum (P4).
 - The maturity that it gives is that at the strike minute, the start of the gap or the last real reading.
 
 **Spikes** (src/spikes.stet), for any readings and any S:
-- Without `--max-spike`, a sensor gets that assessment of all its readings. With it, just the spikes are left out (R16, R17), and the last reading too if it may yet become one and the sensor would be certified with it (R18).
+- Without `--max-spike`, a sensor is assessed on all its readings. With it, the spikes are left out (R16, R17). So is a last reading that may yet become a spike, if the sensor would be certified with it (R18). Every other reading counts.
 - However hot a spike is, so long as it's a spike, its sensor gets the same assessment (P11, src/spike_height.stet).
 - A sensor or a pour that's certified with the option is certified without it, and no later (P12, src/never_sooner.stet).
 
 **A pour's verdict** (src/pour.stet), for any sensors' readings, with or without `--max-spike`:
-- Each sensor gets that assessment of its own readings. The governing sensor, ties included, and the pour's status, maturity and third line are those of R14 and R15.
+- Each sensor is assessed as above, on its own readings. The governing sensor, ties included, and the pour's status, maturity and third line are those of R14 and R15.
 - A pour is never certified for a minute at which any of its sensors is short of the target, or across a gap that any of them had before reaching it (P9). With `--max-spike`, that holds both with the spikes counted and with them left out.
 - A pour's estimate is never earlier than any sensor's estimate or strike minute.
-- If a pour's log and a plain log of one of its sensors, line for line, are both accepted, that sensor gets the same assessment from each, whatever the other columns hold (P10, src/lone_sensor.stet). A fault in any column, or another sensor with no reading, fails the whole run.
+- A sensor gets the same assessment in a pour as from a log of that sensor alone, with the same missed readings, whatever the other columns hold (P10, src/lone_sensor.stet). But a fault in any column, or another sensor with no reading, fails the whole run.
 
 **The log** (`read_log` in src/main.stet, and src/sensor_log.stet), for any bytes, however they arrive:
 - It's `unreadable` if the input can't be opened or a read of it fails, whatever was read before. The only other cause is a file that changes while it's read.
@@ -86,10 +86,11 @@ The claims are stated in the terms of src/terms.stet and src/grammar.stet, which
 - Any other log fails with its first fault and that line's number, or as `empty` if it has no fault and a sensor has no readings, with the first such sensor's name. A last line with no LF, unless it's ignored, has the fault `unfinished`, and is never read as a reading.
 
 **A log that's cut short** (src/cut_log.stet):
-- Wherever a valid log is cut, what's left gets either the whole log's certificate or none (P7), with or without `--max-spike`. For a pour, that includes the governing sensor and each sensor's line. It may still be pending or refused where the whole log isn't.
+- If a valid log loses its end, at any byte, what's left gets either the whole log's certificate or none (P7), with or without `--max-spike`. For a pour, that includes the governing sensor and each sensor's line. It may still be pending or refused where the whole log isn't.
+- That isn't so of a log that loses its start or its middle. If a spike becomes the first reading, it counts, and the strike can come sooner.
 
 **The settings** (src/options.stet and src/layout.stet):
-- If the command line is accepted, the target, the datum and G are each the value of an argument that follows the option's name, and have the spec's form and range. So is S, and there's none exactly when no argument is `--max-spike`.
+- If the command line is accepted, the target, the datum, G and any S are the values that follow their options, and have the spec's form and range. `--max-spike` is never ignored, and never applies unless it's given.
 - If it's accepted and has `--sensors`, the sensors are the names in the LIST that follows, in order of first appearance, and each has just the columns with its name. Otherwise there's one column and one sensor.
 - A LIST is accepted exactly when it has the spec's form.
 
@@ -100,7 +101,8 @@ The claims are stated in the terms of src/terms.stet and src/grammar.stet, which
 - A run fails only for its arguments, its log or output that can't be written, and then exits with 2. For the first two, standard output gets nothing.
 
 ### Where the proofs stop
-- They cover runs that end. Memory and time are only tested or measured.
+- They trust every reading that isn't left out, so a faulty probe can still earn a certificate too early. Even with `--max-spike`, a wild first reading counts, and so does at least one of two wild readings in a row.
+- They say nothing of a run that crashes or never ends. Memory and time are only tested or measured.
 - They take Stet's `io` library at its word for which bytes the input holds, where it ends and whether a read failed, and suppose that nobody rewrites a file during the pass over it that's used. Noticing such a change is only tested.
 - Apart from the form of LIST, they say nothing of which command lines are accepted, which argument is FILE, or what's written to standard error.
 
