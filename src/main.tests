@@ -276,6 +276,24 @@ test "a log that's cut just after a spike isn't certified by it" with scenarios 
   })
 }
 
+test "a hot last reading doesn't bring the estimate forward" with scenarios {
+  day = log_of(List.filled_by(24, hour => "{60 * hour},9"))
+  arguments = "--datum 0 --max-gap 120 --max-spike 15"
+  with_tool(() => {
+    expect run_command("--target 1000 {arguments}", "{day}1440,85\n") == pending("207.0", "6667")
+    expect run_command("--target 100 {arguments}", "0,10\n60,10\n120,85\n")
+      == pending("10.0", "600")
+    expect run_command(
+      "--target 100 {arguments} --sensors a,b",
+      "0,10,10\n60,10,10\n120,25,25.01\n",
+    )
+      == governed(pending("10.0", "600"), "b", [
+        "a pending 27.5 estimate 294",
+        "b pending 10.0 estimate 600",
+      ])
+  })
+}
+
 // Input that stops being readable part of the way through. The simulated machine can't do that, so
 // these tests give main their own fakes.
 
