@@ -49,16 +49,14 @@ pub fn blanked(entries: [Entry], max_spike: Int) -> List<Entry> {
   })
 }
 
-// One sensor's outcome on a valid log. For R18, a certificate has to do without any reading that
-// the coldest possible next line would turn into a spike.
+// One sensor's outcome on a valid log. For R18, it does without any reading that the coldest
+// possible next line would turn into a spike.
 pub fn Settings.verdict(self, entries: [Entry]) -> CommandResult {
   max_spike = @max_spike else return @summed(entries)
-  outcome = @summed(blanked(entries, max_spike))
-  if outcome.exit_code != 0 { return outcome }
+  (last_minute, _) = entries.last() else return failed("empty")
+  if last_minute == 1_000_000 { return @summed(blanked(entries, max_spike)) }
 
-  next_minute = entries[entries.size - 1].0 + 1
-  if next_minute > 1_000_000 { return outcome }
-  coldest: Entry = (next_minute, -5000)
+  coldest: Entry = (last_minute + 1, -5000)
   @summed(blanked(entries + [coldest], max_spike)[..entries.size])
 }
 
