@@ -2,7 +2,6 @@
 
 ## Open questions about the spec
 - May a hot last reading earn a certificate under `--max-spike`? It has no reading after it, so it isn't a spike. But with `--target 30 --datum 0 --max-gap 120 --max-spike 15`, the lines `0,10` and `60,85` would then be certified at minute 38, and a next line `120,10` would take that back, against rules 5 and 11. So the program counts it as missed until the next real reading (R18), and says `pending`, `maturity 0.0`, `estimate 180`. If missed readings follow it until more than G after the reading before it, the log is refused, though a next reading that's as hot would still certify it.
-- Should such a reading be kept out of a pending answer too? No rule needs that, so it counts: with `--target 100`, those two lines give `maturity 47.5` and `estimate 98`, which `120,10` then puts back to 20.0 and 600.
 
 ## Rules that must always hold
 Rules 1 to 4, 10, 12, 16 and 17 hold for each sensor of a pour, and the others for the pour as a whole. With `--max-spike`, rules 1 to 4 speak of the readings that R17 and R18 leave.
@@ -22,7 +21,7 @@ Rules 1 to 4, 10, 12, 16 and 17 hold for each sensor of a pour, and the others f
 13. A pour is never certified for a minute at which any of its sensors is still short of the target, or across a gap that any of them had before reaching it (P9).
 14. Each sensor's line says just what a log of that sensor alone would get, whatever the other columns hold (P10).
 15. A pour's estimate is never earlier than any sensor's estimate or strike minute (R15).
-16. A spike's temperature never counts toward a maturity, a strike minute or an estimate (P11).
+16. The temperature of a spike or a held reading never counts toward a maturity, a strike minute or an estimate (P11, P13).
 17. `--max-spike` never brings a strike minute forward, and never certifies a log that isn't certified without it. That goes for the pour too (P12).
 18. Without `--max-spike`, no reading is left out.
 

@@ -44,7 +44,7 @@ With `--max-spike S`, from 1 to 100 °C, a reading that's more than S warmer tha
 
 A sensor's first reading, a cold dip and two equally hot readings in a row aren't spikes, and the output doesn't list those that are. With `--sensors`, each sensor has its own spikes, in the coldest of its probes.
 
-A last reading that's more than S warmer than the one before may yet turn out to be a spike. If it would earn a certificate, it counts as missed until the next real reading, so run again then. If it wouldn't, it counts as usual, so a pending maturity and estimate that rest on it may be too hopeful.
+A last reading that's more than S warmer than the one before may yet turn out to be a spike. So it's *held*: it counts as missed until the next real reading shows which it is, and the maturity and the estimate come from the readings before it.
 
 ### If it says `unfinished`
 `error: unfinished 7` means that line 7, the last, has no line break (LF) after it. Such a line may have been cut short, as `60,-1` from `60,-15`, so the log gets no verdict.
@@ -70,8 +70,8 @@ The claims are stated in the terms of src/terms.stet and src/grammar.stet, which
 - The maturity that it gives is that at the strike minute, the start of the gap or the last real reading.
 
 **Spikes** (src/spikes.stet), for any readings and any S:
-- Without `--max-spike`, a sensor is assessed on all its readings. With it, the spikes are left out (R16, R17). So is a last reading that may yet become a spike, if the sensor would be certified with it (R18). Every other reading counts.
-- However hot a spike is, so long as it's a spike, its sensor gets the same assessment (P11, src/spike_height.stet).
+- Without `--max-spike`, a sensor is assessed on all its readings. With it, the spikes are left out (R16, R17). So is a held reading, which is a last one that may yet become a spike (R18). Every other reading counts.
+- However hot a spike is, so long as it's a spike, its sensor gets the same assessment. The same goes for a held reading (P11 and P13, src/spike_height.stet).
 - A sensor or a pour that's certified with the option is certified without it, and no later (P12, src/never_sooner.stet).
 
 **A pour's verdict** (src/pour.stet), for any sensors' readings, with or without `--max-spike`:

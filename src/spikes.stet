@@ -25,7 +25,7 @@ pub fn without_spikes(readings: Readings, max_spike: MaxSpike) -> Readings {
   kept
 }
 
-// The last real reading isn't a spike, but a later one could make it one (R18).
+// The last real reading is held: it isn't a spike, but a later one could make it one (R18).
 fn may_end_in_spike(log: Log, max_spike: MaxSpike) -> Bool {
   last = log.readings.size - 1
   last > 0
@@ -48,12 +48,10 @@ pub fn assess(
   // R17 and R18.
   claim if max_spike is some(limit) {
     kept = without_spikes(log.readings, limit)
-    with_last = maturity.assess(target, datum, max_gap, kept, log.last_minute)
-    if with_last.status is :certified(_)
-        and may_become_spike(log.readings, limit, log.last_minute) {
+    if may_become_spike(log.readings, limit, log.last_minute) {
       result == maturity.assess(target, datum, max_gap, kept[..kept.size - 1], log.last_minute)
     } else {
-      result == with_last
+      result == maturity.assess(target, datum, max_gap, kept, log.last_minute)
     }
   }
 
@@ -63,13 +61,6 @@ pub fn assess(
   limit =
     max_spike else return maturity.assess(target, datum, max_gap, log.readings, log.last_minute)
   var kept = without_spikes(log.readings, limit)
-  assessment = maturity.assess(target, datum, max_gap, kept, log.last_minute)
-
-  // A certificate is final (P5), so it can't rest on a reading that may yet be left out.
-  if assessment.status is :certified(_) and may_end_in_spike(log, limit) {
-    _ = kept.pop()
-    return maturity.assess(target, datum, max_gap, kept, log.last_minute)
-  }
-
-  assessment
+  if may_end_in_spike(log, limit) { _ = kept.pop() }
+  maturity.assess(target, datum, max_gap, kept, log.last_minute)
 }

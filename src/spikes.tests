@@ -59,9 +59,13 @@ test "a hot last reading doesn't hold up a certificate that was earned before it
   expect status_of([3000, 3000, 8500]) == :certified(60)
 }
 
-test "a hot last reading counts as usual if it earns no certificate" {
-  expect status_of([1000, 3000]) == :pending(80)
-  expect status_of([1000, 3000], silence: 121) == :refused(60, 181)
+test "a held reading counts as missed even if it would earn no certificate" {
+  expect status_of([1000, 3000]) == :pending(180)
+  expect status_of([1000, 3000], silence: 121) == :refused(0, 181)
+}
+
+test "only the last reading is held, however far the one before it rose" {
+  expect status_of([0, 2000, 4000]) == :pending(120)
 }
 
 test "a last reading that can't become a spike earns its certificate" {
