@@ -294,6 +294,23 @@ test "a hot last reading doesn't bring the estimate forward" with scenarios {
   })
 }
 
+test "a sensor is pending until more than G minutes after its held reading" with scenarios {
+  with_tool(() => {
+    log = "0,10\n60,85\n120,\n{each(179, 180)},\n"
+    expect run_command(despiked, log) == pending("0.0", "180")
+  })
+}
+
+test "a gap on either side of a held reading runs from the reading before it to the log's end"
+    with scenarios {
+  arguments = "--target 100 --datum 0 --max-gap 120 --max-spike 15"
+  with_tool(() => {
+    expect run_command(arguments, "0,10\n60,10\n120,85\n241,\n") == refused("10.0", 60, 241)
+    expect run_command(arguments, "0,10\n60,10\n181,85\n200,\n") == refused("10.0", 60, 200)
+    expect run_command(arguments, "0,10\n60,10\n181,85\n") == refused("10.0", 60, 181)
+  })
+}
+
 // Input that stops being readable part of the way through. The simulated machine can't do that, so
 // these tests give main their own fakes.
 
