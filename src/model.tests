@@ -57,7 +57,16 @@ pub fn Settings.verdict(self, entries: [Entry]) -> CommandResult {
   if last_minute == 1_000_000 { return @summed(blanked(entries, max_spike)) }
 
   coldest: Entry = (last_minute + 1, -5000)
-  @summed(blanked(entries + [coldest], max_spike)[..entries.size])
+  settled = blanked(entries + [coldest], max_spike)[..entries.size]
+
+  // R19: without its missed readings, R10 can't refuse a log.
+  if entries.filter(entry => entry.1 is not none).last_items(2) is [before, last]
+      and not settled.has(last)
+      and max(last.0 - before.0, last_minute - last.0) <= @max_gap {
+    return @summed(settled.filter(entry => entry.1 is not none))
+  }
+
+  @summed(settled)
 }
 
 // R1 to R8 and R10 on a valid log, a minute at a time and with no division.

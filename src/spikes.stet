@@ -58,6 +58,13 @@ pub fn assess(
   // The harm (P8): leaving readings out never hides a dead sensor.
   claim if result.status is :pending(_) { terms.silence(log.readings, log.last_minute) <= max_gap }
 
+  // The harm (P14): nobody is told to give up on a log that has no gap if its held reading stands.
+  claim if result.status is :refused(_, _) and max_spike is some(limit) {
+    kept = without_spikes(log.readings, limit)
+    not terms.is_unbroken_to(kept, max_gap, kept.size - 1)
+      or terms.silence(log.readings, log.last_minute) > max_gap
+  }
+
   limit =
     max_spike else return maturity.assess(target, datum, max_gap, log.readings, log.last_minute)
   var kept = without_spikes(log.readings, limit)
