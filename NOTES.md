@@ -1,10 +1,7 @@
 # Notes
 
-## Open questions about the spec
-- May a hot last reading earn a certificate under `--max-spike`? It has no reading after it, so it isn't a spike. But with `--target 30 --datum 0 --max-gap 120 --max-spike 15`, the lines `0,10` and `60,85` would then be certified at minute 38, and a next line `120,10` would take that back, against rules 5 and 11. So the program counts it as missed until the next real reading (R18), and says `pending`, `maturity 0.0`, `estimate 180`. If missed readings follow it until more than G after the reading before it, the log is refused, though a next reading that's as hot would still certify it.
-
 ## Rules that must always hold
-Rules 1 to 4, 10, 12, 16 and 17 hold for each sensor of a pour, and the others for the pour as a whole. With `--max-spike`, rules 1 to 4 speak of the readings that R17 and R18 leave.
+Rules 1 to 4, 10, 12, 16, 17 and 19 hold for each sensor of a pour, and the others for the pour as a whole. With `--max-spike`, rules 1 to 4 speak of the readings that R17 and R18 leave.
 
 1. Formwork is never certified before the concrete has reached the target, and it is certified once an unbroken log shows that it has (P1).
 2. The strike minute is the first whole minute at which the target is reached, and is never later than the last reading (P2).
@@ -17,13 +14,14 @@ Rules 1 to 4, 10, 12, 16 and 17 hold for each sensor of a pour, and the others f
 9. The readings that are assessed are exactly the log's, with none added and none lost but those that `--max-spike` leaves out, and never come from two versions of a file. README.md gives the changes to a file that can't be seen.
 10. The printed maturity is never more than the real one (R1).
 11. Wherever a valid log is cut short, what's left gets either the whole log's certificate or no certificate (P7).
-12. A log that shows its sensor silent for more than G minutes since its last real reading is never called pending (P8).
+12. A log that shows its sensor silent for more than G minutes since its last real reading is never called pending (P8). A held reading is a real one.
 13. A pour is never certified for a minute at which any of its sensors is still short of the target, or across a gap that any of them had before reaching it (P9).
 14. Each sensor's line says just what a log of that sensor alone would get, whatever the other columns hold (P10).
 15. A pour's estimate is never earlier than any sensor's estimate or strike minute (R15).
 16. The temperature of a spike or a held reading never counts toward a maturity, a strike minute or an estimate (P11, P13).
 17. `--max-spike` never brings a strike minute forward, and never certifies a log that isn't certified without it. That goes for the pour too (P12).
 18. Without `--max-spike`, no reading is left out.
+19. Holding a reading never gets a sensor refused that would have no gap with it (R19, P14).
 
 ## Other rules that a user would notice
 - Any argument that doesn't start with `--`, and isn't an option's value, is FILE. So `-` and `-x` name files, while `--`, `--help` and `--target=5` are `bad-option`.

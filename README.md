@@ -44,7 +44,7 @@ With `--max-spike S`, from 1 to 100 °C, a reading that's more than S warmer tha
 
 A sensor's first reading, a cold dip and two equally hot readings in a row aren't spikes, and the output doesn't list those that are. With `--sensors`, each sensor has its own spikes, in the coldest of its probes.
 
-A last reading that's more than S warmer than the one before may yet turn out to be a spike. So it's *held*: it counts as missed until the next real reading shows which it is, and the maturity and the estimate come from the readings before it.
+A last reading that's more than S warmer than the one before may yet turn out to be a spike. So it's *held*: it counts as missed until the next real reading shows which it is, and the maturity and the estimate come from the readings before it. It still shows that the sensor was alive, so it only leaves a gap if it's more than G minutes after the real reading before it, or more than G before the log's last minute. That gap runs from the reading before it to the log's last minute.
 
 ### If it says `unfinished`
 `error: unfinished 7` means that line 7, the last, has no line break (LF) after it. Such a line may have been cut short, as `60,-1` from `60,-15`, so the log gets no verdict.
@@ -71,6 +71,7 @@ The claims are stated in the terms of src/terms.stet and src/grammar.stet, which
 
 **Spikes** (src/spikes.stet), for any readings and any S:
 - Without `--max-spike`, a sensor is assessed on all its readings. With it, the spikes are left out (R16, R17). So is a held reading, which is a last one that may yet become a spike (R18). Every other reading counts.
+- Missed readings at the log's end don't refuse a sensor whose held reading is within G minutes of both the reading before it and the log's last minute (R19). A sensor is only refused if its readings without their spikes, but with any held one, have a gap (P14).
 - However hot a spike is, so long as it's a spike, its sensor gets the same assessment. The same goes for a held reading (P11 and P13, src/spike_height.stet).
 - A sensor or a pour that's certified with the option is certified without it, and no later (P12, src/never_sooner.stet).
 

@@ -1,6 +1,6 @@
 // Leaves a probe's one-off hot readings out of its sensor's assessment.
 import ./maturity { Assessment, Datum, Log, MaxGap, Reading, Readings, Target, max_minute }
-import ./terms { kept_among_first, may_become_spike }
+import ./terms { is_unbroken_to, kept_among_first, length, may_become_spike, silence }
 
 pub type MaxSpike = Int where 100 <= it <= 10_000  // hundredths of °C
 
@@ -45,29 +45,43 @@ pub fn assess(
     result == maturity.assess(target, datum, max_gap, log.readings, log.last_minute)
   }
 
-  // R17 and R18.
+  // R17 to R19. R10 can't refuse a log that ends at its last remaining reading.
   claim if max_spike is some(limit) {
     kept = without_spikes(log.readings, limit)
     if may_become_spike(log.readings, limit, log.last_minute) {
-      result == maturity.assess(target, datum, max_gap, kept[..kept.size - 1], log.last_minute)
+      previous = log.readings.size - 2
+      is_excused = length(log.readings, previous) <= max_gap
+        and silence(log.readings, log.last_minute) <= max_gap
+      end = if is_excused { log.readings[previous].minute } else { log.last_minute }
+      result == maturity.assess(target, datum, max_gap, kept[..kept.size - 1], end)
     } else {
       result == maturity.assess(target, datum, max_gap, kept, log.last_minute)
     }
   }
 
   // The harm (P8): leaving readings out never hides a dead sensor.
-  claim if result.status is :pending(_) { terms.silence(log.readings, log.last_minute) <= max_gap }
+  claim if result.status is :pending(_) { silence(log.readings, log.last_minute) <= max_gap }
 
   // The harm (P14): nobody is told to give up on a log that has no gap if its held reading stands.
   claim if result.status is :refused(_, _) and max_spike is some(limit) {
     kept = without_spikes(log.readings, limit)
-    not terms.is_unbroken_to(kept, max_gap, kept.size - 1)
-      or terms.silence(log.readings, log.last_minute) > max_gap
+    not is_unbroken_to(kept, max_gap, kept.size - 1)
+      or silence(log.readings, log.last_minute) > max_gap
   }
 
   limit =
     max_spike else return maturity.assess(target, datum, max_gap, log.readings, log.last_minute)
   var kept = without_spikes(log.readings, limit)
-  if may_end_in_spike(log, limit) { _ = kept.pop() }
-  maturity.assess(target, datum, max_gap, kept, log.last_minute)
+  var end = log.last_minute
+  if may_end_in_spike(log, limit) {
+    held = kept.pop() else panic("no readings")
+    previous = kept[kept.size - 1]
+
+    // If the held reading stands there's no gap, so R10 doesn't count the time after it (R19).
+    if held.minute - previous.minute <= max_gap and end - held.minute <= max_gap {
+      end = held.minute
+    }
+  }
+
+  maturity.assess(target, datum, max_gap, kept, end)
 }

@@ -74,8 +74,19 @@ test "a last reading that can't become a spike earns its certificate" {
   expect status_of([1000, 8500], silence: 999_940) == :certified(38)
 }
 
-test "a last reading that's held back counts as missed, so a dead sensor is still refused" {
-  expect status_of([1000, 8500], silence: 60) == :pending(180)
-  expect status_of([1000, 8500], silence: 61) == :refused(0, 121)
+test "a sensor is refused once it has been silent for more than G after its held reading" {
+  expect status_of([1000, 8500], silence: each(60, 61, 120)) == :pending(180)
+  expect status_of([1000, 8500], silence: 121) == :refused(0, 181)
   expect status_of([1000, 8500], silence: 999_939) == :refused(0, 999_999)
+}
+
+test "a held reading may come G after the one before it, and excuses no earlier gap" {
+  (previous, held, status): (Int, Int, Status) =
+    each((60, 180, Status.pending(180)), (60, 181, :refused(60, 300)), (121, 180, :refused(0, 121)))
+  readings = [(0, 1000), (previous, 1000), (held, 8500)].map(((minute, temperature)) => Reading {
+    minute,
+    temperature,
+  })
+
+  expect assess(360_000, 0, 120, 1500, Log { readings, last_minute: 300 }).status == status
 }
