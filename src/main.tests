@@ -197,6 +197,33 @@ test "a dead sensor refuses a pour only if it's short of the target" with scenar
   })
 }
 
+test "a pending or refused pour has the least of its sensors' maturities" with scenarios {
+  arguments = "--target 100 --datum 0 --max-gap 60 --sensors a,b"
+  with_tool(() => {
+    expect run_command(arguments, "0,30,5\n60,30,5\n120,1,10\n")
+      == governed(pending("12.5", "3390"), "a", [
+        "a pending 45.5 estimate 3390",
+        "b pending 12.5 estimate 645",
+      ])
+    expect run_command(arguments, "0,30,5\n60,30,5\n120,,5\n180,,5\n")
+      == governed(refused("15.0", 60, 180), "a", [
+        "a refused 30.0 gap 60 180",
+        "b pending 15.0 estimate 1200",
+      ])
+  })
+}
+
+test "a certified pour has its governing sensor's maturity, even if it isn't the least"
+    with scenarios {
+  with_tool(() => {
+    expect run_command("{usual} --sensors a,b", "0,20,16\n60,20,16\n120,20,16\n")
+      == governed(certified("30.1", 113), "b", [
+        "a certified 30.0 strike 90",
+        "b certified 30.1 strike 113",
+      ])
+  })
+}
+
 test "the given pours that fail" with scenarios {
   arguments = "--target 10 --datum 0 --max-gap 60 --sensors"
   with_tool(() => {
