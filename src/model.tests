@@ -126,7 +126,11 @@ data Alone { name: Text, outcome: CommandResult, status: Text, maturity: Text, t
 // The third line's first number. For `estimate none`, it's later than any minute.
 fn Alone.minute(self) -> Int { @third_line.words().list()[1].to_int() else Int.max_value() }
 
-// R11 to R18 on a valid log.
+fn Alone.tenths(self) -> Int {
+  @maturity.replace(".", "").to_int() else panic("it's a number")
+}
+
+// R11 to R19 on a valid log.
 pub fn Settings.pour_verdict(self, list: [Text], rows: [Row]) -> CommandResult {
   var sensors = List<Alone>()
   for name in names_in(list) {
@@ -148,10 +152,15 @@ pub fn Settings.pour_verdict(self, list: [Text], rows: [Row]) -> CommandResult {
   deciding = if status == "refused" { minutes.min() } else { minutes.max() }
   governing = candidates.filter(one => one.minute() == deciding)[0]
 
-  var summary = governing.outcome
+  var summary = copy governing.outcome
+  least = sensors.sorted_by(one => one.tenths())[0].maturity
+  if status != "certified" {
+    summary.stdout = "status {status}\nmaturity {least}\n{governing.third_line}\n"
+  }
+
   strikes = sensors.filter(one => one.status == "certified").map(one => one.minute())
   if status == "pending" and strikes.max() is some(latest) and latest > governing.minute() {
-    summary = pending(governing.maturity, "{latest}")
+    summary = pending(least, "{latest}")
   }
 
   lines = sensors.map(one => "{one.name} {one.status} {one.maturity} {one.third_line}")

@@ -38,6 +38,11 @@ pub fn assess(
     }
   }
 
+  // The harm (P15): until it's certified, a pour never looks more mature than any of its sensors.
+  claim if result.overall.status is not :certified(_) {
+    every sensor in result.sensors { result.overall.maturity <= sensor.maturity }
+  }
+
   verdict = combine(logs.map(log => spikes.assess(target, datum, max_gap, max_spike, log)))
   if verdict.overall.status is :certified(strike) {
     prove every log in logs {
