@@ -22,6 +22,7 @@ Rules 1 to 4, 10, 12, 16, 17 and 19 hold for each sensor of a pour, and the othe
 17. `--max-spike` never brings a strike minute forward, and never certifies a log that isn't certified without it. That goes for the pour too (P12).
 18. Without `--max-spike`, no reading is left out.
 19. Holding a reading never gets a sensor refused that would have no gap with it (R19, P14).
+20. A pour that isn't certified never shows more maturity than any of its sensors (P15).
 
 ## Other rules that a user would notice
 - Any argument that doesn't start with `--`, and isn't an option's value, is FILE. So `-` and `-x` name files, while `--`, `--help` and `--target=5` are `bad-option`.
@@ -29,5 +30,4 @@ Rules 1 to 4, 10, 12, 16, 17 and 19 hold for each sensor of a pour, and the othe
 - The input is read to its end even after a faulty line, because `unreadable` comes before a line's fault.
 - A file whose size or modification time changes while it's read is `unreadable`, unless it has grown. Then it's read again from the start, and is `unreadable` if it changes during all of three passes. That goes for FILE and for a plain `< file`. Any other standard input is read once, as a stream.
 - Only a missed reading shows that a sensor is silent, since there's no clock. A log that just stops is pending, however old it is.
-- A pour's `maturity` line is the governing sensor's, which needn't be the least of its sensors'.
 - A byte-order mark isn't skipped, so it makes the first line `malformed`.

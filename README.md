@@ -28,7 +28,7 @@ If the logger writes a column for each probe, name the columns in order with `--
     sensor core certified 30.0 strike 60
     sensor edge pending 20.0 estimate 180
 
-Each sensor is assessed on its own, at the coldest of its probes that gave a reading. The pour is refused if any sensor is, and is only certified once they all are. The first three lines and the exit code are those of the sensor that governs: the one with the earliest gap, or else the latest estimate, or else the latest strike minute. But the `estimate` line is never earlier than another sensor's strike minute.
+Each sensor is assessed on its own, at the coldest of its probes that gave a reading. The pour is refused if any sensor is, and is only certified once they all are. The first three lines and the exit code are those of the sensor that governs: the one with the earliest gap, or else the latest estimate, or else the latest strike minute. But the `estimate` line is never earlier than another sensor's strike minute, and a pending or refused pour's `maturity` line is the least of its sensors'.
 
 Every line needs a field for each column, even an empty one. `error: empty edge` means that the sensor `edge` has no reading at all.
 
@@ -79,6 +79,7 @@ The claims are stated in the terms of src/terms.stet and src/grammar.stet, which
 - Each sensor is assessed as above, on its own readings. The governing sensor, ties included, and the pour's status, maturity and third line are those of R14 and R15.
 - A pour is never certified for a minute at which any of its sensors is short of the target, or across a gap that any of them had before reaching it (P9). With `--max-spike`, that holds both with the spikes counted and with them left out.
 - A pour's estimate is never earlier than any sensor's estimate or strike minute.
+- A pour that isn't certified never shows more maturity than any of its sensors (P15).
 - A sensor gets the same assessment in a pour as from a log of that sensor alone, with the same missed readings, whatever the other columns hold (P10, src/lone_sensor.stet). But a fault in any column, or another sensor with no reading, fails the whole run.
 
 **The log** (`read_log` in src/main.stet, and src/sensor_log.stet), for any bytes, however they arrive:

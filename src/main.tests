@@ -144,7 +144,7 @@ test "the latest strike minute governs a pour, and a sensor may die once it's ce
 test "the latest estimate governs a pending pour" with scenarios {
   with_tool(() => {
     expect run_command("{usual} --sensors a,b,c", "0,20,25,-1\n60,20,-5,-2\n")
-      == governed(pending("10.0", "none"), "b", [
+      == governed(pending("0.0", "none"), "b", [
         "a pending 20.0 estimate 90",
         "b pending 10.0 estimate none",
         "c pending 0.0 estimate none",
@@ -185,7 +185,7 @@ test "a pour's estimate is no earlier than a certified sensor's strike minute" w
 test "a dead sensor refuses a pour only if it's short of the target" with scenarios {
   log = "0,20,5\n60,20,5\n120,,5\n180,,5\n"
   with_tool(() => {
-    expect run_command("{usual} --sensors a,b", log) == governed(refused("20.0", 60, 180), "a", [
+    expect run_command("{usual} --sensors a,b", log) == governed(refused("15.0", 60, 180), "a", [
       "a refused 20.0 gap 60 180",
       "b pending 15.0 estimate 360",
     ])

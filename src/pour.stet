@@ -74,6 +74,11 @@ fn combine(take sensors: List<Assessment>) -> Verdict {
 
   governing = sensors.find_max_by(sensor => severity(sensor.status)) else panic("no sensors")
   var overall = sensors[governing]
+  if overall.status is not :certified(_) {
+    least_mature = sensors.min_by(sensor => sensor.maturity) else panic("no sensors")
+    overall.maturity = least_mature.maturity
+  }
+
   if overall.status is :pending(some(estimate)) {
     overall.status = :pending(no_earlier_than_strikes(estimate, sensors))
   }

@@ -4,7 +4,8 @@ import ./maturity { Reading }
 fn decide(statuses: [Status]) -> (Int, Status) {
   verdict =
     combine(List.filled_by(statuses.size, i => Assessment { status: statuses[i], maturity: i }))
-  expect verdict.overall.maturity == verdict.governing
+  is_certified = verdict.overall.status is :certified(_)
+  expect verdict.overall.maturity == if is_certified { verdict.governing } else { 0 }
   (verdict.governing, verdict.overall.status)
 }
 

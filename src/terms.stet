@@ -2,7 +2,7 @@
 // They're written from the spec's words and call none of the code, so one slip can't change both.
 //
 // Interval i joins readings i and i + 1.
-import ./maturity { Assessment, Reading }
+import ./maturity { Assessment, Reading, Status }
 
 pub spec fn length(readings: [Reading], i: Int) -> Int {
   require 0 <= i < readings.size - 1
@@ -133,14 +133,25 @@ spec fn is_later(estimate: Int?, other: Int?) -> Bool {
   other is some(other_minute) and if estimate is some(minute) { minute > other_minute }
 }
 
-// R15: it's the governing sensor's, except that an estimate gives way to the latest strike minute
-// that comes after it.
+// R15.
 pub spec fn is_pours_assessment(sensors: [Assessment], governing: Int, pour: Assessment) -> Bool {
   require 0 <= governing < sensors.size
 
-  :pending(some(own)) = sensors[governing].status else return pour == sensors[governing]
-  pour.maturity == sensors[governing].maturity
-    and pour.status is :pending(some(estimate))
+  if sensors[governing].status is :certified(_) { return pour == sensors[governing] }
+  is_least_maturity(sensors, pour.maturity)
+    and is_pours_status(sensors, sensors[governing].status, pour.status)
+}
+
+spec fn is_least_maturity(sensors: [Assessment], least: Int) -> Bool {
+  (every sensor in sensors { least <= sensor.maturity })
+    and any sensor in sensors { least == sensor.maturity }
+}
+
+// It's the governing sensor's, except that an estimate gives way to the latest strike minute that
+// comes after it.
+spec fn is_pours_status(sensors: [Assessment], governing: Status, pour: Status) -> Bool {
+  :pending(some(own)) = governing else return pour == governing
+  pour is :pending(some(estimate))
     and estimate >= own
     and (every sensor in sensors {
       if sensor.status is :certified(strike) { strike <= estimate }
