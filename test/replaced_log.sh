@@ -13,7 +13,7 @@ import ctypes, itertools, os, subprocess, sys, tempfile
 
 TRACEME, DETACH, SYSCALL = 0, 17, 24
 libc = ctypes.CDLL(None)
-command = [os.environ["PROGRAM"], "--target", "30", "--datum", "0", "--max-gap", "60", "slab.txt"]
+command = [os.environ["PROGRAM"], "--target", "30", "--datum", "0", "--max-gap", "60"]
 logs = r"printf '0,20\n60,20\n120,20\n' > old; printf '0,30\n60,30\n' > new"
 
 def certified(strike):
@@ -25,13 +25,13 @@ def ptrace(request, pid):
 
 # Holds a run up after this many system calls, and meanwhile renames `next` over `replaced`.
 # Returns None if the run ends before that.
-def outcome_of(setup, replaced, calls):
+def outcome_of(setup, file, replaced, calls):
     with tempfile.TemporaryDirectory(dir=".") as folder:
         subprocess.run(["sh", "-ec", f"{logs}; {setup}"], cwd=folder, check=True)
         try:
             run = subprocess.Popen(
-                command, cwd=folder, stdout=subprocess.PIPE, stderr=subprocess.PIPE, text=True,
-                preexec_fn=lambda: ptrace(TRACEME, 0))
+                command + [file], cwd=folder, stdout=subprocess.PIPE, stderr=subprocess.PIPE,
+                text=True, preexec_fn=lambda: ptrace(TRACEME, 0))
         except subprocess.SubprocessError:
             with open(os.environ["SKIP_FILE"], "w") as reason:
                 reason.write("it needs to trace a child process")
@@ -49,10 +49,23 @@ def outcome_of(setup, replaced, calls):
             out, err = run.communicate(timeout=60)
             return (run.returncode, out, err)
 
-def check(setup, replaced):
-    runs = (outcome_of(setup, replaced, calls) for calls in itertools.count())
+# Early renames give the new log's certificate and late ones the old log's, and that's all.
+def check(setup, file, replaced):
+    runs = (outcome_of(setup, file, replaced, calls) for calls in itertools.count())
     outcomes = set(itertools.takewhile(lambda outcome: outcome is not None, runs))
-    assert outcomes == {certified(90), certified(60)}, (setup, replaced, outcomes)
+    assert outcomes == {certified(90), certified(60)}, (setup, file, replaced, outcomes)
 
-check("ln -s old slab.txt; cp new next", "slab.txt")
+# Ways for FILE to lead to the old log, each with the names along it. The first name is FILE.
+ways = [
+    ("cp old slab", ["slab"]),
+    ("ln -s old slab", ["slab", "old"]),
+    ('ln -s "$PWD/old" slab', ["slab", "old"]),
+    ("ln -s old middle; ln -s middle slab", ["slab", "middle", "old"]),
+    ("ln -s . here; cp old slab", ["here/slab"]),
+    ("ln -s . here; ln -s old slab", ["here/slab", "old"]),
+]
+for way, names in ways:
+    check(f"{way}; ln -s new next", names[0], names[0])
+    for name in names:
+        check(f"{way}; cp new next", names[0], name)
 END
