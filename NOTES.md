@@ -27,6 +27,7 @@ Rules 1 to 4, 10, 12, 16, 17 and 19 hold for each sensor of a pour, and the othe
 ## Other rules that a user would notice
 - Any argument that doesn't start with `--`, and isn't an option's value, is FILE. So `-` and `-x` name files, while `--`, `--help` and `--target=5` are `bad-option`.
 - Standard input that can't be read is `unreadable`, as FILE would be.
+- If opening FILE is denied, it's tried once more before it's `unreadable`, since replacing a link at that moment can cause a denial.
 - The input is read to its end even after a faulty line, because `unreadable` comes before a line's fault.
 - A file whose size or modification time changes while it's read is `unreadable`, unless it has grown. Then it's read again from the start, and is `unreadable` if it changes during all of three passes. That goes for FILE and for a plain `< file`. Any other standard input is read once, as a stream.
 - Only a missed reading shows that a sensor is silent, since there's no clock. A log that just stops is pending, however old it is.

@@ -52,7 +52,7 @@ A last reading that's more than S warmer than the one before may yet turn out to
 - If it came from a logger or is a copy, don't add the line break, which would pass off a cut number as a whole one. Run it again once the logger has finished the line, or copy the log again.
 
 ### Replacing a log
-To replace a log, write a new file and rename it over the old one, as in `cp new.txt slab.tmp && mv slab.tmp slab.txt`. A run then reads one whole version.
+To replace a log, write a new file and rename it over the old one, as in `cp new.txt slab.tmp && mv slab.tmp slab.txt`. A run then reads one whole version, even if slab.txt was a symbolic link.
 
 A logger may add lines during a run. A log that's overwritten during one is read again or is `unreadable`, but only if the change can be seen. These can't, so parts of two logs may be assessed as one:
 - a change that keeps the file's size and modification time, as two writes within 2 s on a FAT card can
@@ -83,7 +83,7 @@ The claims are stated in the terms of src/terms.stet and src/grammar.stet, which
 - A sensor gets the same assessment in a pour as from a log of that sensor alone, with the same missed readings, whatever the other columns hold (P10, src/lone_sensor.stet). But a fault in any column, or another sensor with no reading, fails the whole run.
 
 **The log** (`read_log` in src/main.stet, and src/sensor_log.stet), for any bytes, however they arrive:
-- It's `unreadable` if the input can't be opened or a read of it fails, whatever was read before. The only other cause is a file that changes while it's read.
+- It's `unreadable` if no try at opening the input succeeds, or a read of it fails, whatever was read before. The only other cause is a file that changes while it's read.
 - If it isn't `unreadable`, a valid log is accepted, and gives exactly each sensor's readings, with none lost, added, changed or moved, and the minute of the log's last reading, missed or not. Any spikes are left out after that. A reading is the coldest of the sensor's fields that aren't empty.
 - Any other log fails with its first fault and that line's number, or as `empty` if it has no fault and a sensor has no readings, with the first such sensor's name. A last line with no LF, unless it's ignored, has the fault `unfinished`, and is never read as a reading.
 
@@ -113,6 +113,7 @@ The claims are stated in the terms of src/terms.stet and src/grammar.stet, which
 - The words on standard error.
 - That a broken stream, a bad block or a file that's cut short shows up as a failed read (src/main.tests, and test/broken_input.sh on a real terminal).
 - That a file that's overwritten while it's read gets the outcome of one whole version or is `unreadable`, and that whole lines added by a logger don't make a run fail. "Replacing a log" says which changes can't be seen.
+- That a run gets one whole version if a file is renamed over its log, or over a link to it, before any one of its system calls (test/replaced_log.sh).
 - Later readings don't change a certificate (P5), and comments, empty lines and CRLF don't change the output (P6), for a plain log or a pour, with or without `--max-spike`.
 - That a hot last reading doesn't hold up a certificate that was earned before it.
 - A log with a reading for each of the million minutes, in one column and in 16, with a spike at every other minute too, and lines of 100 MB (test/largest.sh).

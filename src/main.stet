@@ -20,7 +20,7 @@ const max_passes = 3
 
 // The input couldn't be opened or examined, or one of its reads failed.
 spec fn has_input_failed() -> Bool {
-  io.open failed _ or io.open_stdin failed _ or io.File.stat failed _ or io.Reader.fill failed _
+  open_log failed _ or io.open_stdin failed _ or io.File.stat failed _ or io.Reader.fill failed _
 }
 
 // Two looks at a regular file found it different.
@@ -28,6 +28,15 @@ spec fn has_file_changed() -> Bool {
   any io.File.stat(_) returned one {
     one.kind is :file and any io.File.stat(_) returned other { one != other }
   }
+}
+
+// The runtime follows links in steps, to check them against the limits, and denies an open if a
+// rename comes between two steps. One rename can't spoil both tries, and each is checked afresh.
+fn open_log(path: Path) -> io.File {
+  claim io.open called
+  claim succeeds == io.open returned _
+
+  io.open(path) catch io.Error { reason: :denied, .. } { io.open(path) }
 }
 
 // One pass over the input, from its start to its end.
@@ -104,7 +113,7 @@ fn read_log(path: Path?, layout: Layout) -> List<Log> {
   }
 
   parser = {
-    opened = if path is some(named) { some(io.open(named)) } else { io.open_stdin() }
+    opened = if path is some(named) { some(open_log(named)) } else { io.open_stdin() }
     if opened is some(file) { parse_file(file, layout) } else { parse_pass(io.stdin(), layout) }
   } catch _ {
     fail Failure.unreadable

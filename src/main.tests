@@ -448,6 +448,15 @@ test "a file that fails, is cut short or keeps growing while it's read is unread
   }
 }
 
+test "a file whose opening is denied is tried once more, and is then unreadable"
+    with Fs, Disk, FileInfo, FileControl = FakeDisk.new(), Stdin = FakeStdin.new("") {
+  (log, outcome) = each_outcome()
+  Fs.write_file("log", log)
+  denials = each(1, 2)
+  for _ in 0..denials { Disk.open.answer_next(:failed(:denied)) }
+  expect run_main("{usual} log") == if denials == 1 { outcome } else { failed("unreadable") }
+}
+
 // A disk on which another program overwrites `file` in place, as `cp` does, once this many
 // reads of its bytes, its size or its time have been made.
 type BusyDisk { file: io.File, reads_left: Int, new_log: List<u8> }
