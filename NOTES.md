@@ -1,5 +1,8 @@
 # Notes
 
+## Open questions about the spec
+- Should a refusal be final? With `--target 30 --datum 0 --max-gap 120 --max-spike 15`, the lines `0,10`, `60,85` and `181,` are refused with `gap 0 181` (R19). But a next line `182,85` shows that the 85 was no spike, and gives `strike 38`, since the silence began after the target was reached. The program follows the spec in both.
+
 ## Rules that must always hold
 Rules 1 to 4, 10, 12, 16, 17 and 19 hold for each sensor of a pour, and the others for the pour as a whole. With `--max-spike`, rules 1 to 4 speak of the readings that R17 and R18 leave.
 

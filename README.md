@@ -59,6 +59,16 @@ A logger may add lines during a run. A log that's overwritten during one is read
 - a write that stalls for the whole of a pass over the file
 - any change behind a pipe, or behind standard input that's partly read already or is open for writing too
 
+### If it says `Limits: denied`
+That line on standard error comes from Stet's runtime, which keeps the program from opening any file that its arguments don't name. It wrongly denies some symbolic links, and the program would need access to more files to get past that:
+- A link that's named through an open folder, as in `/dev/fd/7/slab.txt 7< .` or `/proc/self/cwd/slab.txt`, always gets that line and then `error: unreadable`. A plain file that's named that way is read as usual.
+- If the file that a link leads to is itself replaced by a link just as a run starts, the run gets its verdict, but may print that line too.
+- If links are replaced several times in the instant that FILE is opened, a run may print that line, be `unreadable`, or both.
+
+In each case, let the shell open the log as standard input:
+
+    $ tmp/main --target 30 --datum 0 --max-gap 60 7< . < /dev/fd/7/slab.txt
+
 ## What's proved
 The claims are stated in the terms of src/terms.stet and src/grammar.stet, which are written from the spec and call none of the code. Numbers such as P1 and R16 are SPEC.md's. A gap is more than G minutes between two real readings, and a real reading is one that isn't missed.
 

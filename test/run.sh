@@ -31,6 +31,17 @@ ln -s log link
 check 0 "$certificate" '' "$PWD/link"
 cat log | check 0 "$certificate" '' /dev/stdin
 
+# The runtime denies a link that's named through an open folder. README.md gives the way round it.
+if [ -r /dev/fd/7/link ]; then
+  check 0 "$certificate" '' /dev/fd/7/log
+  check 0 "$certificate" '' < /dev/fd/7/link
+  code=0
+  "$PROGRAM" --target 30 --datum 0 --max-gap 60 /dev/fd/7/link > out 2> err || code=$?
+  [ "$code" = 2 ]
+  [ ! -s out ]
+  [ "$(sed '1s/^Limits: denied .*/denied/' err)" = "$(printf 'denied\nerror: unreadable')" ]
+fi 7< .
+
 for name in absent . '' log/below; do
   check 2 '' 'error: unreadable\n' "$name"
 done
