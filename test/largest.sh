@@ -69,3 +69,11 @@ expected_lines=$(
 )
 check 0 "$expected_lines\n" \
   --target 100000 --datum -7 --max-gap 2 --max-spike 100 --sensors "$names" log
+
+# Without its last line, that log ends in a held reading for each sensor.
+expected_lines=$(
+  printf 'status pending\nmaturity 99999.8\nestimate 1000000\ngoverns north-edge-00001\n'
+  seq -f 'sensor north-edge-%05g pending 99999.8 estimate 1000000' 16
+)
+head -n 1000000 log | check 1 "$expected_lines\n" \
+  --target 100000 --datum -7 --max-gap 2 --max-spike 100 --sensors "$names"

@@ -9,7 +9,7 @@ if [ "$(uname)" != Linux ] || ! python3 -c 'import ctypes' 2> /dev/null; then
 fi
 
 python3 - <<'END'
-import ctypes, itertools, os, subprocess, sys, tempfile
+import ctypes, itertools, os, re, subprocess, sys, tempfile
 
 TRACEME, DETACH, SYSCALL = 0, 17, 24
 libc = ctypes.CDLL(None)
@@ -49,10 +49,13 @@ def outcome_of(setup, file, replaced, calls):
             out, err = run.communicate(timeout=60)
             return (run.returncode, out, err)
 
+def outcomes_of(setup, file, replaced):
+    runs = (outcome_of(setup, file, replaced, calls) for calls in itertools.count())
+    return set(itertools.takewhile(lambda outcome: outcome is not None, runs))
+
 # Early renames give the new log's certificate and late ones the old log's, and that's all.
 def check(setup, file, replaced):
-    runs = (outcome_of(setup, file, replaced, calls) for calls in itertools.count())
-    outcomes = set(itertools.takewhile(lambda outcome: outcome is not None, runs))
+    outcomes = outcomes_of(setup, file, replaced)
     assert outcomes == {certified(90), certified(60)}, (setup, file, replaced, outcomes)
 
 # Ways for FILE to lead to the old log, each with the names along it. The first name is FILE.
@@ -68,4 +71,11 @@ for way, names in ways:
     check(f"{way}; ln -s new next", names[0], names[0])
     for name in names:
         check(f"{way}; cp new next", names[0], name)
+
+# If a link's target becomes a link, the runtime may report that it denied the first try.
+outcomes = {
+    (code, out, re.sub(r"^Limits: denied .*\n", "", err))
+    for code, out, err in outcomes_of("ln -s old slab; ln -s new next", "slab", "old")
+}
+assert outcomes == {certified(90), certified(60)}, outcomes
 END
