@@ -1,31 +1,20 @@
 # Notes
 
-## Open questions about the spec
-- Should a refusal be final? With `--target 30 --datum 0 --max-gap 120 --max-spike 15`, the lines `0,10`, `60,85` and `181,` are refused with `gap 0 181` (R19). But a next line `182,85` shows that the 85 was no spike, and gives `strike 38`, since the silence began after the target was reached. The program follows the spec in both.
-
 ## Rules that must always hold
-Rules 1 to 4, 10, 12, 16, 17 and 19 hold for each sensor of a pour, and the others for the pour as a whole. With `--max-spike`, rules 1 to 4 speak of the readings that R17 and R18 leave.
+A plain log is a pour of one sensor. With `--max-spike`, rules 1 to 3 speak of the readings that R17 and R18 leave, and what rule 1 forbids is forbidden with the spikes counted too.
 
-1. Formwork is never certified before the concrete has reached the target, and it is certified once an unbroken log shows that it has (P1).
-2. The strike minute is the first whole minute at which the target is reached, and is never later than the last reading (P2).
-3. Nothing is certified across a sensor gap that's longer than allowed. The refusal names the first such gap (P3).
-4. An estimate is the first minute at which the target would be reached if the last temperature held. There's none if the concrete is no warmer than the datum (P4).
-5. Later readings never change a certificate (P5).
-6. Comments, empty lines and CRLF line ends never change a valid log's answer (P6).
-7. A log with a faulty line gets no verdict, even if the fault comes after the strike minute (R7).
-8. Input that stops being readable is `unreadable`. The part that was read gets no verdict, and none of its lines' faults is reported.
-9. The readings that are assessed are exactly the log's, with none added and none lost but those that `--max-spike` leaves out, and never come from two versions of a file. README.md gives the changes to a file that can't be seen.
-10. The printed maturity is never more than the real one (R1).
-11. Wherever a valid log is cut short, what's left gets either the whole log's certificate or no certificate (P7).
-12. A log that shows its sensor silent for more than G minutes since its last real reading is never called pending (P8). A held reading is a real one.
-13. A pour is never certified for a minute at which any of its sensors is still short of the target, or across a gap that any of them had before reaching it (P9).
-14. Each sensor's line says just what a log of that sensor alone would get, whatever the other columns hold (P10).
-15. A pour's estimate is never earlier than any sensor's estimate or strike minute (R15).
-16. The temperature of a spike or a held reading never counts toward a maturity, a strike minute or an estimate (P11, P13).
-17. `--max-spike` never brings a strike minute forward, and never certifies a log that isn't certified without it. That goes for the pour too (P12).
-18. Without `--max-spike`, no reading is left out.
-19. Holding a reading never gets a sensor refused that would have no gap with it (R19, P14).
-20. A pour that isn't certified never shows more maturity than any of its sensors (P15).
+1. A pour is never certified for a minute at which any of its sensors is short of the target, or across a gap that any of them had before reaching it. It is certified once each sensor has reached the target with no gap. A sensor's refusal names its first gap (P1, P3, P9).
+2. A sensor's strike minute is the first whole minute at which it reaches the target, and is never later than its last reading (P2).
+3. A sensor's estimate is the first minute at which it would reach the target if it stayed at its last temperature, and there's none if that's no warmer than the datum. A pour's estimate is never earlier than any sensor's estimate or strike minute (P4, R15).
+4. A printed maturity is never more than the real one, and a pour that isn't certified never shows more than any of its sensors (R1, P15).
+5. A certificate is final. Later readings never change it, and wherever a valid log is cut short, what's left gets either the whole log's certificate or none (P5, P7).
+6. A sensor that the log shows to be silent for more than G minutes since its last real reading is never called pending. A held reading is a real one, and holding it never gets a sensor refused that would have no gap with it (P8, P14, R19).
+7. Each sensor's line says just what a log of that sensor alone would get, whatever the other columns hold (P10).
+8. The temperature of a spike or a held reading never counts toward a maturity, a strike minute or an estimate (P11, P13).
+9. `--max-spike` never brings a sensor's or a pour's strike minute forward, and never certifies one that isn't certified without it (P12).
+10. The readings that are assessed are exactly the log's, with none added and none lost but those that `--max-spike` leaves out, and never come from two versions of a file. README.md gives the changes to a file that can't be seen.
+11. Comments, empty lines and CRLF line ends never change a valid log's answer (P6).
+12. A log gets no verdict if it has a faulty line, even after the strike minute (R7), or if it stops being readable. In the second case it's `unreadable`, whatever faults were in the part that was read.
 
 ## Other rules that a user would notice
 - Any argument that doesn't start with `--`, and isn't an option's value, is FILE. So `-` and `-x` name files, while `--`, `--help` and `--target=5` are `bad-option`.
