@@ -338,6 +338,55 @@ test "a gap on either side of a held reading runs from the reading before it to 
   })
 }
 
+test "a refusal after a held reading becomes a certificate if that reading proves to be no spike"
+    with scenarios {
+  with_tool(() => {
+    expect run_command(despiked, "0,10\n60,85\n181,\n") == refused("0.0", 0, 181)
+    expect run_command(despiked, "0,10\n60,85\n181,\n182,85\n") == certified("30.0", 38)
+  })
+}
+
+test "a hot reading at the last minute allowed isn't held" with scenarios {
+  with_tool(() => {
+    expect run_command(despiked, "999940,10\n1000000,85\n") == certified("30.0", 999_978)
+  })
+}
+
+test "a good reading between two cold dips is left out as a spike" with scenarios {
+  arguments = "--target 60 --datum 0 --max-gap 60"
+  log = "0,20\n60,20\n120,0\n180,20\n240,0\n300,20\n360,20\n"
+  with_tool(() => {
+    expect run_command(arguments, log) == certified("60.0", 300)
+    expect run_command("{arguments} --max-spike 15", log) == refused("30.0", 120, 240)
+  })
+}
+
+test "the latest possible estimate is printed in full" with scenarios {
+  with_tool(() => {
+    expect run_command("--target 100000 --datum 20 --max-gap 1", "1000000,20.01\n")
+      == pending("0.0", "601000000")
+  })
+}
+
+test "a lone dash names a file, and not standard input" with scenarios {
+  with_tool(() => {
+    write_file("-", "0,30\n60,30\n")
+    expect run_command("- {usual}", "0,20\n60,20\n120,20\n") == certified("30.0", 60)
+  })
+}
+
+test "a repeated option is bad, even if it's last and has no value" with scenarios {
+  with_tool(() => {
+    expect run_command("{usual} --target", "0,20\n") == failed("bad-option")
+  })
+}
+
+test "a byte-order mark makes the first line malformed" with scenarios {
+  with_tool(() => {
+    expect run_command(usual, "\u{feff}0,20\n60,20\n") == failed("malformed 1")
+  })
+}
+
 // Input that stops being readable part of the way through. The simulated machine can't do that, so
 // these tests give main their own fakes.
 
