@@ -92,7 +92,7 @@ The claims are stated in the terms of src/terms.stet and src/grammar.stet, which
 - A pour that isn't certified never shows more maturity than any of its sensors (P15).
 - A sensor gets the same assessment in a pour as from a log of that sensor alone, with the same missed readings, whatever the other columns hold (P10, src/lone_sensor.stet). But a fault in any column, or another sensor with no reading, fails the whole run.
 
-**The log** (`read_log` in src/main.stet, and src/sensor_log.stet), for any bytes, however they arrive:
+**The log** (src/input.stet and src/sensor_log.stet), for any bytes, however they arrive:
 - It's `unreadable` if no try at opening the input succeeds, or a read of it fails, whatever was read before. The only other cause is a file that changes while it's read.
 - If it isn't `unreadable`, a valid log is accepted, and gives exactly each sensor's readings, with none lost, added, changed or moved, and the minute of the log's last reading, missed or not. Any spikes are left out after that. A reading is the coldest of the sensor's fields that aren't empty.
 - Any other log fails with its first fault and that line's number, or as `empty` if it has no fault and a sensor has no readings, with the first such sensor's name. A last line with no LF, unless it's ignored, has the fault `unfinished`, and is never read as a reading.
