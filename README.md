@@ -106,7 +106,7 @@ The claims are stated in the terms of src/terms.stet and src/grammar.stet, which
 - If it's accepted and has `--sensors`, the sensors are the names in the LIST that follows, in order of first appearance, and each has just the columns with its name. Otherwise there's one column and one sensor.
 - A LIST is accepted exactly when it has the spec's form.
 
-**The output** (src/main.stet):
+**The output** (src/report.stet and src/main.stet):
 - A run that doesn't fail prints exactly the spec's lines for that verdict, in the longer form if it has `--sensors`, and exits with the code of the pour's status.
 - A sensor with a missed reading more than G minutes after its last real one is never called pending (P8). If it had reached the target by then, the pour may still be pending for another sensor.
 - The printed maturity is never more than the assessed one, and is less than 0.1 °C·h below it.

@@ -6,6 +6,7 @@ import system { FakeDisk, FakeEnv, FakeStdin, FakeStdout, FsError, OpenFile }
 import server/scenarios { CommandResult, run_command, write_file }
 import ./model { Entry, Settings, certified, failed, governed, pending, refused }
 import ./samples { log_of }
+import ./maturity
 
 fn with_tool(scene: fn()) { scenarios.run(main, autostart: false, scene) }
 
