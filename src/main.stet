@@ -10,6 +10,7 @@ import ./input
 import ./options
 import ./pour { Verdict }
 import ./report { report }
+import ./terms
 
 // `verdict` is what `pour.assess` gives for the command line's settings, and the log that it names.
 spec fn is_verdict(verdict: Verdict) -> Bool {
@@ -42,7 +43,7 @@ fn run() -> Verdict {
       and result.sensors.size == given.layout.sensors.size
       and every i, sensor in given.layout.sensors {
         if result.sensors[i].status is :pending(_) {
-          not grammar.shows_dead_sensor(pass.fed, sensor.probes, given.max_gap)
+          not terms.shows_dead_sensor(pass.fed, sensor.probes, given.max_gap)
         }
       }
   }

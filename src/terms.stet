@@ -2,6 +2,7 @@
 // They're written from the spec's words and call none of the code, so one slip can't change both.
 //
 // Interval i joins readings i and i + 1.
+import ./grammar { ended_lines, is_ignored, minute_in, readings_in, text_of }
 import ./maturity { Assessment, Reading, Status }
 
 pub spec fn length(readings: [Reading], i: Int) -> Int {
@@ -96,6 +97,16 @@ pub spec fn maturity_at_minute(readings: [Reading], datum: Int, minute: Int) -> 
 
   if minute <= 0 { return 0 }
   maturity_at_minute(readings, datum, minute - 1) + rate_during(readings, datum, minute - 1)
+}
+
+// P8: some line is dated more than `max_gap` minutes after all of a sensor's real readings.
+pub spec fn shows_dead_sensor(log: [u8], probes: [Int], max_gap: Int) -> Bool {
+  lines = ended_lines(log)
+  any line in lines {
+    not is_ignored(text_of(line)) and every reading in readings_in(lines, probes) {
+      minute_in(text_of(line)) - reading.0 > max_gap
+    }
+  }
 }
 
 // P9: the target is reached by `minute`, and there was no gap before it was.
