@@ -82,22 +82,22 @@ The claims are stated in the terms of src/terms.stet and src/grammar.stet, which
 **Spikes** (src/spikes.stet), for any readings and any S:
 - Without `--max-spike`, a sensor is assessed on all its readings. With it, the spikes are left out (R16, R17). So is a held reading, which is a last one that may yet become a spike (R18). Every other reading counts.
 - Missed readings at the log's end don't refuse a sensor whose held reading is within G minutes of both the reading before it and the log's last minute (R19). A sensor is only refused if its readings without their spikes, but with any held one, have a gap (P14).
-- However hot a spike is, so long as it's a spike, its sensor gets the same assessment. The same goes for a held reading (P11 and P13, src/spike_height.stet).
-- A sensor or a pour that's certified with the option is certified without it, and no later (P12, src/never_sooner.stet).
+- However hot a spike is, so long as it's a spike, its sensor gets the same assessment. The same goes for a held reading (P11 and P13, src/proofs/spikes_count_for_nothing.stet).
+- A sensor or a pour that's certified with the option is certified without it, and no later (P12, src/proofs/max_spike_is_never_sooner.stet).
 
 **A pour's verdict** (src/pour.stet), for any sensors' readings, with or without `--max-spike`:
 - Each sensor is assessed as above, on its own readings. The governing sensor, ties included, and the pour's status, maturity and third line are those of R14 and R15.
 - A pour is never certified for a minute at which any of its sensors is short of the target, or across a gap that any of them had before reaching it (P9). With `--max-spike`, that holds both with the spikes counted and with them left out.
 - A pour's estimate is never earlier than any sensor's estimate or strike minute.
 - A pour that isn't certified never shows more maturity than any of its sensors (P15).
-- A sensor gets the same assessment in a pour as from a log of that sensor alone, with the same missed readings, whatever the other columns hold (P10, src/lone_sensor.stet). But a fault in any column, or another sensor with no reading, fails the whole run.
+- A sensor gets the same assessment in a pour as from a log of that sensor alone, with the same missed readings, whatever the other columns hold (P10, src/proofs/sensors_are_independent.stet). But a fault in any column, or another sensor with no reading, fails the whole run.
 
 **The log** (src/input.stet and src/sensor_log.stet), for any bytes, however they arrive:
 - It's `unreadable` if no try at opening the input succeeds, or a read of it fails, whatever was read before. The only other cause is a file that changes while it's read.
 - If it isn't `unreadable`, a valid log is accepted, and gives exactly each sensor's readings, with none lost, added, changed or moved, and the minute of the log's last reading, missed or not. Any spikes are left out after that. A reading is the coldest of the sensor's fields that aren't empty.
 - Any other log fails with its first fault and that line's number, or as `empty` if it has no fault and a sensor has no readings, with the first such sensor's name. A last line with no LF, unless it's ignored, has the fault `unfinished`, and is never read as a reading.
 
-**A log that's cut short** (src/cut_log.stet):
+**A log that's cut short** (src/proofs/cuts_earn_nothing.stet):
 - If a valid log loses its end, at any byte, what's left gets either the whole log's certificate or none (P7), with or without `--max-spike`. For a pour, that includes the governing sensor and each sensor's line. It may still be pending or refused where the whole log isn't.
 - That isn't so of a log that loses its start or its middle. If a spike becomes the first reading, it counts, and the strike can come sooner.
 

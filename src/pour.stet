@@ -1,6 +1,6 @@
 // Gives a pour one verdict, from the assessments of its sensors.
 import ./maturity { Assessment, Datum, Log, MaxGap, Minute, Readings, Status, Target }
-import ./never_sooner { sensor_is_never_sooner }
+import ./proofs/max_spike_is_never_sooner { sensor_is_never_sooner }
 import ./spikes { MaxSpike }
 import ./terms { governs, is_pours_assessment, is_ready_by }
 

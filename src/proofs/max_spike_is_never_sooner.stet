@@ -1,11 +1,11 @@
 // Proves P12, which compares two runs on one log: one with `--max-spike`, and one without.
-import ./later_readings { certificate_stays, kept_grow }
-import ./maturity { Datum, Log, MaxGap, Minute, Reading, Readings, Target }
-import ./pour
-import ./spikes { MaxSpike, without_spikes }
-import ./terms {
+import ../maturity { Datum, Log, MaxGap, Minute, Reading, Readings, Target }
+import ../pour
+import ../spikes { MaxSpike, without_spikes }
+import ../terms {
   is_spike, kept_among_first, maturity_at_minute, may_become_spike, rate, rate_during,
 }
+import ./certificates_are_final { certificate_stays, kept_grow }
 
 // The harm: a pour that's certified with the option is certified without it, and no later.
 pub proof fn pour_is_never_sooner(

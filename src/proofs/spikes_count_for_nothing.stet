@@ -1,8 +1,8 @@
 // Proves P11 and P13, which compare two runs whose logs differ only in how hot their spikes or
 // their held readings are.
-import ./maturity { Datum, Log, MaxGap, Reading, Target }
-import ./spikes { MaxSpike }
-import ./terms { is_spike, kept_among_first, may_become_spike }
+import ../maturity { Datum, Log, MaxGap, Reading, Target }
+import ../spikes { MaxSpike }
+import ../terms { is_spike, kept_among_first, may_become_spike }
 
 // Each reading is the same in both, or is a spike in both.
 spec fn differ_only_in_spikes(one: [Reading], other: [Reading], max_spike: Int) -> Bool {

@@ -1,10 +1,10 @@
 // Proves P7, which compares two runs: one on a log, and one on what's left of it after a cut.
-import ./grammar { ended_lines, latest_minute, readings_in, reads_as }
-import ./later_readings { certificate_is_final, is_start_of }
-import ./layout { Layout }
-import ./maturity { Datum, Log, MaxGap, Target }
-import ./pour
-import ./spikes { MaxSpike }
+import ../grammar { ended_lines, latest_minute, readings_in, reads_as }
+import ../layout { Layout }
+import ../maturity { Datum, Log, MaxGap, Target }
+import ../pour
+import ../spikes { MaxSpike }
+import ./certificates_are_final { certificate_is_final, is_start_of }
 
 // The harm: if what's left is accepted and certified, the whole log gets that same certificate,
 // with the same governing sensor and the same line for each sensor.

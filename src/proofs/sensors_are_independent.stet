@@ -1,11 +1,11 @@
 // Proves P10, which compares two runs: one on a pour's log, and one on a log of one of its sensors.
-import ./grammar {
+import ../grammar {
   ended_lines, is_ignored, latest_minute, minute_in, readings_in, reads_as, text_of,
 }
-import ./layout { Layout }
-import ./maturity { Datum, Log, MaxGap, Target }
-import ./pour
-import ./spikes { MaxSpike }
+import ../layout { Layout }
+import ../maturity { Datum, Log, MaxGap, Target }
+import ../pour
+import ../spikes { MaxSpike }
 
 // `alone` is a plain log of the sensor that has these probes. Its lines have the pour's minutes and
 // that sensor's temperatures, and nothing is asked of the pour's other columns.

@@ -1,7 +1,7 @@
 // Proves that a sensor's later readings don't change its certificate, even if they make a spike.
-import ./maturity { Datum, Log, MaxGap, Minute, Reading, Readings, Target, assess }
-import ./spikes { MaxSpike, without_spikes }
-import ./terms { kept_among_first, maturity_at_minute, maturity_at_reading, may_become_spike }
+import ../maturity { Datum, Log, MaxGap, Minute, Reading, Readings, Target, assess }
+import ../spikes { MaxSpike, without_spikes }
+import ../terms { kept_among_first, maturity_at_minute, maturity_at_reading, may_become_spike }
 
 pub spec fn is_start_of<T: Exact>(start: [T], all: [T]) -> Bool {
   start.size <= all.size and all[..start.size] == start
