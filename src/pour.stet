@@ -1,8 +1,8 @@
 // Gives a pour one verdict, from the assessments of its sensors.
-import ./maturity { Assessment, Datum, Log, MaxGap, Minute, Readings, Status, Target }
-import ./proofs/max_spike_is_never_sooner { sensor_is_never_sooner }
+import ./maturity { Assessment, Datum, Log, MaxGap, Status, Target }
+import ./proofs/certified_means_ready { sensor_is_ready }
 import ./spikes { MaxSpike }
-import ./terms { governs, is_pours_assessment, is_ready_by }
+import ./terms { governs, is_pours_assessment, is_sensor_ready_by }
 
 // `governing` is a position in `sensors`, which are in the order of their logs.
 pub data Verdict { overall: Assessment, governing: Size, sensors: List<Assessment> }
@@ -28,14 +28,13 @@ pub fn assess(
   claim is_pours_assessment(result.sensors, result.governing, result.overall)
 
   // The harm (P9): at the strike minute no sensor is short of the target, and none had a gap before
-  // it got there. That holds of its readings both with and without any spikes.
-  claim if result.overall.status is :certified(strike) {
-    every log in logs {
-      is_ready_by(log.readings, target, datum, max_gap, strike)
-        and if max_spike is some(limit) {
-          is_ready_by(spikes.without_spikes(log.readings, limit), target, datum, max_gap, strike)
-        }
+  // it got there.
+  claim every log in logs {
+    if result.overall.status is :certified(strike) {
+      is_sensor_ready_by(log.readings, target, datum, max_gap, max_spike, strike)
     }
+  } by {
+    sensor_is_ready(target, datum, max_gap, max_spike, log)
   }
 
   // The harm (P15): until it's certified, a pour never looks more mature than any of its sensors.
@@ -43,19 +42,7 @@ pub fn assess(
     every sensor in result.sensors { result.overall.maturity <= sensor.maturity }
   }
 
-  verdict = combine(logs.map(log => spikes.assess(target, datum, max_gap, max_spike, log)))
-  if verdict.overall.status is :certified(strike) {
-    prove every log in logs {
-      is_ready_by(log.readings, target, datum, max_gap, strike)
-        and if max_spike is some(limit) {
-          is_ready_by(spikes.without_spikes(log.readings, limit), target, datum, max_gap, strike)
-        }
-    } by {
-      sensor_is_ready(target, datum, max_gap, max_spike, log, strike)
-    }
-  }
-
-  verdict
+  combine(logs.map(log => spikes.assess(target, datum, max_gap, max_spike, log)))
 }
 
 fn combine(take sensors: List<Assessment>) -> Verdict {
@@ -105,43 +92,4 @@ fn no_earlier_than_strikes(estimate: Int, sensors: [Assessment]) -> Int {
   }
 
   latest
-}
-
-proof fn sensor_is_ready(
-  target: Target,
-  datum: Datum,
-  max_gap: MaxGap,
-  max_spike: MaxSpike?,
-  log: Log,
-  minute: Minute,
-) {
-  claim if spikes.assess(target, datum, max_gap, max_spike, log).status is :certified(strike)
-      and strike <= minute {
-    is_ready_by(log.readings, target, datum, max_gap, minute)
-      and if max_spike is some(limit) {
-        is_ready_by(spikes.without_spikes(log.readings, limit), target, datum, max_gap, minute)
-      }
-  }
-
-  readings_are_ready(target, datum, max_gap, log.readings, log.last_minute, minute)
-  if max_spike is some(limit) {
-    sensor_is_never_sooner(target, datum, max_gap, limit, log)
-    kept = spikes.without_spikes(log.readings, limit)
-    readings_are_ready(target, datum, max_gap, kept, log.last_minute, minute)
-  }
-}
-
-proof fn readings_are_ready(
-  target: Target,
-  datum: Datum,
-  max_gap: MaxGap,
-  readings: Readings,
-  last_minute: Minute,
-  minute: Minute,
-) {
-  claim if maturity.assess(target, datum, max_gap, readings, last_minute).status
-        is :certified(strike)
-      and strike <= minute {
-    is_ready_by(readings, target, datum, max_gap, minute)
-  }
 }

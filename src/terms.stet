@@ -122,6 +122,21 @@ pub spec fn is_ready_by(
   }
 }
 
+// P9 holds of a sensor's readings both with and without any spikes.
+pub spec fn is_sensor_ready_by(
+  readings: [Reading],
+  target: Int,
+  datum: Int,
+  max_gap: Int,
+  max_spike: Int?,
+  minute: Int,
+) -> Bool {
+  is_ready_by(readings, target, datum, max_gap, minute)
+    and if max_spike is some(limit) {
+      is_ready_by(kept_among_first(readings, limit, readings.size), target, datum, max_gap, minute)
+    }
+}
+
 // R14: sensor `at` governs the pour. Of two that tie, the first does.
 pub spec fn governs(sensors: [Assessment], at: Int) -> Bool {
   0 <= at < sensors.size and every i, other in sensors {
