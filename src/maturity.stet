@@ -1,7 +1,7 @@
 // Sums Nurse-Saul maturity over a log's readings, and decides whether the formwork may be struck.
 import ./terms {
-  held_rate, is_first_gap, is_unbroken_to, length, maturity_at_minute, maturity_at_reading,
-  projected_maturity, runs_out, silence,
+  is_first_gap, is_unbroken_to, length, maturity_at_minute, maturity_at_reading, projected_maturity,
+  projected_rate, runs_out, silence,
 }
 
 // Maturity is counted in units of 1/12000 °C·h. That's what one minute adds for each hundredth of a
@@ -37,7 +37,7 @@ fn gain_per_minute(a: Temperature, b: Temperature, datum: Datum) -> Int {
   max(0, a + b - 2 * datum)
 }
 
-// The minute by which `remaining` more units would be gained if the last temperature held (R8).
+// The minute by which `remaining` more units would be gained at the last temperature (R8).
 fn estimate_from(last: Reading, datum: Datum, remaining: Size) -> Int? {
   gain = gain_per_minute(last.temperature, last.temperature, datum)
   if gain == 0 { return none }
@@ -95,7 +95,7 @@ pub fn assess(
 
   claim if result.status is :pending(estimate) {
     result.maturity == maturity_at_reading(readings, datum, readings.size - 1)
-      and (estimate is none) == (held_rate(readings, datum) <= 0)
+      and (estimate is none) == (projected_rate(readings, datum) <= 0)
   }
 
   claim if result.status is :pending(some(estimate)) {

@@ -1,6 +1,8 @@
 // Leaves a probe's one-off hot readings out of its sensor's assessment.
 import ./maturity { Assessment, Datum, Log, MaxGap, Reading, Readings, Target, max_minute }
-import ./terms { is_unbroken_to, kept_among_first, length, may_become_spike, silence }
+import ./terms {
+  is_silence_excused, is_unbroken_to, kept_among_first, readings_that_count, silence,
+}
 
 pub type MaxSpike = Int where 100 <= it <= 10_000  // hundredths of °C
 
@@ -25,12 +27,22 @@ pub fn without_spikes(readings: Readings, max_spike: MaxSpike) -> Readings {
   kept
 }
 
-// The last real reading is held: it isn't a spike, but a later one could make it one (R18).
-fn may_end_in_spike(log: Log, max_spike: MaxSpike) -> Bool {
+// The last real reading, if it's held: it isn't a spike, but a later one could make it one (R18).
+fn held_reading(log: Log, max_spike: MaxSpike) -> Reading? {
   last = log.readings.size - 1
-  last > 0
+  is_held = last > 0
     and log.last_minute < max_minute
     and is_far_warmer(log.readings[last], log.readings[last - 1], max_spike)
+  if is_held { log.readings[last] } else { none }
+}
+
+// Spikes and a held reading count as missed (R17, R18).
+pub fn counted_readings(log: Log, max_spike: MaxSpike) -> Readings {
+  claim result == readings_that_count(log, max_spike)
+
+  var counted = without_spikes(log.readings, max_spike)
+  if held_reading(log, max_spike) is not none { _ = counted.pop() }
+  counted
 }
 
 // Without `max_spike`, every reading counts.
@@ -45,18 +57,12 @@ pub fn assess(
     result == maturity.assess(target, datum, max_gap, log.readings, log.last_minute)
   }
 
-  // R17 to R19. R10 can't refuse a log that ends at its last remaining reading.
+  // R17 to R19.
   claim if max_spike is some(limit) {
-    kept = without_spikes(log.readings, limit)
-    if may_become_spike(log.readings, limit, log.last_minute) {
-      previous = log.readings.size - 2
-      is_excused = length(log.readings, previous) <= max_gap
-        and silence(log.readings, log.last_minute) <= max_gap
-      end = if is_excused { log.readings[previous].minute } else { log.last_minute }
-      result == maturity.assess(target, datum, max_gap, kept[..kept.size - 1], end)
-    } else {
-      result == maturity.assess(target, datum, max_gap, kept, log.last_minute)
-    }
+    counted = counted_readings(log, limit)
+    is_excused = is_silence_excused(log, max_gap, limit)
+    end = if is_excused { counted[counted.size - 1].minute } else { log.last_minute }
+    result == maturity.assess(target, datum, max_gap, counted, end)
   }
 
   // The harm (P8): leaving readings out never hides a dead sensor.
@@ -71,17 +77,14 @@ pub fn assess(
 
   limit =
     max_spike else return maturity.assess(target, datum, max_gap, log.readings, log.last_minute)
-  var kept = without_spikes(log.readings, limit)
-  var end = log.last_minute
-  if may_end_in_spike(log, limit) {
-    held = kept.pop() else panic("no readings")
-    previous = kept[kept.size - 1]
+  counted = counted_readings(log, limit)
+  last_counted = counted[counted.size - 1]
 
-    // If the held reading stands there's no gap, so R10 doesn't count the time after it (R19).
-    if held.minute - previous.minute <= max_gap and end - held.minute <= max_gap {
-      end = held.minute
-    }
-  }
-
-  maturity.assess(target, datum, max_gap, kept, end)
+  // A held reading with no gap on either side excuses the silence (R19). The log is then taken to
+  // end at its last counted reading, so that R10 can't refuse it.
+  is_excused = held_reading(log, limit) is some(held)
+    and held.minute - last_counted.minute <= max_gap
+    and log.last_minute - held.minute <= max_gap
+  end = if is_excused { last_counted.minute } else { log.last_minute }
+  maturity.assess(target, datum, max_gap, counted, end)
 }

@@ -3,7 +3,7 @@
 //
 // Interval i joins readings i and i + 1.
 import ./grammar { ended_lines, is_ignored, minute_in, readings_in, text_of }
-import ./maturity { Assessment, Reading, Status }
+import ./maturity { Assessment, Log, Reading, Status }
 
 pub spec fn length(readings: [Reading], i: Int) -> Int {
   require 0 <= i < readings.size - 1
@@ -57,17 +57,17 @@ pub spec fn silence(readings: [Reading], last_minute: Int) -> Int {
   last_minute - readings[readings.size - 1].minute
 }
 
-// R8: the maturity at `minute`, had the last reading's temperature held since it was taken.
+// R8: the maturity at `minute`, had the concrete stayed at the last reading's temperature.
 pub spec fn projected_maturity(readings: [Reading], datum: Int, minute: Int) -> Int {
   require readings.size > 0
 
   last = readings[readings.size - 1]
   maturity_at_reading(readings, datum, readings.size - 1)
-    + held_rate(readings, datum) * (minute - last.minute)
+    + projected_rate(readings, datum) * (minute - last.minute)
 }
 
 // R8's r, in units a minute.
-pub spec fn held_rate(readings: [Reading], datum: Int) -> Int {
+pub spec fn projected_rate(readings: [Reading], datum: Int) -> Int {
   require readings.size > 0
 
   2 * (readings[readings.size - 1].temperature - datum)
@@ -203,12 +203,29 @@ pub spec fn kept_among_first(readings: [Reading], max_spike: Int, n: Int) -> [Re
   if is_spike(readings, max_spike, n - 1) { earlier } else { earlier + [readings[n - 1]] }
 }
 
-// R18: one more reading could make the last a spike.
-pub spec fn may_become_spike(readings: [Reading], max_spike: Int, last_minute: Int) -> Bool {
-  readings.size > 1
-    and readings[readings.size - 1].temperature
-      > readings[readings.size - 2].temperature + max_spike
-    and last_minute < 1_000_000
+// R18: the last real reading is held, since one more reading could make it a spike.
+pub spec fn is_last_held(log: Log, max_spike: Int) -> Bool {
+  last = log.readings.size - 1
+  last > 0
+    and log.readings[last].temperature > log.readings[last - 1].temperature + max_spike
+    and log.last_minute < 1_000_000
+}
+
+// How many real readings aren't held.
+pub spec fn settled_count(log: Log, max_spike: Int) -> Int {
+  if is_last_held(log, max_spike) { log.readings.size - 1 } else { log.readings.size }
+}
+
+// R17 and R18: the readings that are neither spikes nor held.
+pub spec fn readings_that_count(log: Log, max_spike: Int) -> [Reading] {
+  kept_among_first(log.readings, max_spike, settled_count(log, max_spike))
+}
+
+// R19: R10 is set aside, since there's a held reading with no gap on either side of it.
+pub spec fn is_silence_excused(log: Log, max_gap: Int, max_spike: Int) -> Bool {
+  is_last_held(log, max_spike)
+    and length(log.readings, log.readings.size - 2) <= max_gap
+    and silence(log.readings, log.last_minute) <= max_gap
 }
 
 spec fn is_rising(readings: [Reading]) -> Bool {

@@ -1,7 +1,7 @@
 // Proves that a sensor's later readings don't change its certificate, even if they make a spike.
 import ../maturity { Datum, Log, MaxGap, Minute, Reading, Readings, Target, assess }
-import ../spikes { MaxSpike, without_spikes }
-import ../terms { kept_among_first, maturity_at_minute, maturity_at_reading, may_become_spike }
+import ../spikes { MaxSpike, counted_readings }
+import ../terms { kept_among_first, maturity_at_minute, maturity_at_reading, settled_count }
 
 pub spec fn is_start_of<T: Exact>(start: [T], all: [T]) -> Bool {
   start.size <= all.size and all[..start.size] == start
@@ -24,27 +24,14 @@ pub proof fn certificate_is_final(
   claim if of_part.status is :certified(_) { of_part == of_whole }
 
   if max_spike is some(limit) {
-    // These are the part's readings that nothing later can leave out.
-    kept = without_spikes(part.readings, limit)
-    is_held = may_become_spike(part.readings, limit, part.last_minute)
-    settled: Readings = if is_held { kept[..kept.size - 1] } else { kept }
-    count = if is_held { part.readings.size - 1 } else { part.readings.size }
-    kept_stay(part.readings, whole.readings, limit, count)
+    // No later reading can leave out one that counts already.
+    settled = settled_count(part, limit)
+    kept_stay(part.readings, whole.readings, limit, settled)
+    kept_grow(whole.readings, limit, settled, settled_count(whole, limit))
 
-    all = without_spikes(whole.readings, limit)
-    kept_grow(whole.readings, limit, count, whole.readings.size)
-    certificate_stays(target, datum, max_gap, settled, part.last_minute, all, whole.last_minute)
-    if may_become_spike(whole.readings, limit, whole.last_minute) {
-      certificate_stays(
-        target,
-        datum,
-        max_gap,
-        settled,
-        part.last_minute,
-        all[..all.size - 1],
-        whole.last_minute,
-      )
-    }
+    start = counted_readings(part, limit)
+    all = counted_readings(whole, limit)
+    certificate_stays(target, datum, max_gap, start, part.last_minute, all, whole.last_minute)
   } else {
     certificate_stays(
       target, datum, max_gap, part.readings, part.last_minute, whole.readings, whole.last_minute,

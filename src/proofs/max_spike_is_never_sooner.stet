@@ -1,10 +1,8 @@
 // Proves P12, which compares two runs on one log: one with `--max-spike`, and one without.
 import ../maturity { Datum, Log, MaxGap, Minute, Reading, Readings, Target }
 import ../pour
-import ../spikes { MaxSpike, without_spikes }
-import ../terms {
-  is_spike, kept_among_first, maturity_at_minute, may_become_spike, rate, rate_during,
-}
+import ../spikes { MaxSpike, counted_readings, without_spikes }
+import ../terms { is_spike, kept_among_first, maturity_at_minute, rate, rate_during }
 import ./certificates_are_final { certificate_stays, kept_grow }
 
 // The harm: a pour that's certified with the option is certified without it, and no later.
@@ -50,17 +48,9 @@ pub proof fn sensor_is_never_sooner(
       and plain_strike <= strike
   }
 
-  if may_become_spike(log.readings, max_spike, log.last_minute) {
-    certificate_stays(
-      target,
-      datum,
-      max_gap,
-      kept[..kept.size - 1],
-      log.last_minute,
-      kept,
-      log.last_minute,
-    )
-  }
+  // Putting a held reading back is like adding a later one.
+  counted = counted_readings(log, max_spike)
+  certificate_stays(target, datum, max_gap, counted, log.last_minute, kept, log.last_minute)
 
   kept_are_colder(log.readings, kept, max_spike)
   colder_is_never_sooner(target, datum, max_gap, log.readings, kept, log.last_minute)

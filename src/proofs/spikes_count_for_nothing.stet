@@ -2,7 +2,7 @@
 // their held readings are.
 import ../maturity { Datum, Log, MaxGap, Reading, Target }
 import ../spikes { MaxSpike }
-import ../terms { is_spike, kept_among_first, may_become_spike }
+import ../terms { is_spike, kept_among_first, is_last_held }
 
 // Each reading is the same in both, or is a spike in both.
 spec fn differ_only_in_spikes(one: [Reading], other: [Reading], max_spike: Int) -> Bool {
@@ -45,8 +45,7 @@ pub proof fn held_counts_for_nothing(
 ) {
   require differ_only_in_last_temperature(one.readings, other.readings)
   require one.last_minute == other.last_minute
-  require may_become_spike(one.readings, max_spike, one.last_minute)
-  require may_become_spike(other.readings, max_spike, other.last_minute)
+  require is_last_held(one, max_spike), is_last_held(other, max_spike)
   claim spikes.assess(target, datum, max_gap, max_spike, one)
     == spikes.assess(target, datum, max_gap, max_spike, other)
 
