@@ -13,34 +13,41 @@ const max_kept_bytes = "0000000\r".size + max_columns * ",-000.00".size + 1
 // A line's temperatures, by column. It's none for an empty field, and past the last.
 type Row = [Temperature?; max_columns]
 
-pub type Parser {
-  pub readonly layout: Layout,
+// What has been found in the lines that have ended. It's a record of its own because no method of
+// the Parser can be called halfway through a line, when the Parser's claims don't hold.
+type Findings {
   readings: List<List<Reading>>,  // A list for each of the layout's sensors.
   latest_minute: Minute? = none,  // A missed reading counts here too (R9).
-  line: List<u8> = [],            // The start of the line that hasn't ended yet.
-  line_number: Int = 1,
+  line_number: Int = 1,           // That of the next line.
   first_fault: Failure? = none,
+}
+
+pub type Parser {
+  pub readonly layout: Layout,
+  found: Findings,
+  line: List<u8> = [],  // The start of the line that hasn't ended yet.
   pub readonly fed: ProofOnly<List<u8>> = proof_only([]),  // All of the log so far.
 }
-  claim @readings.size == @layout.sensors.size
-  claim every readings in @readings { rise_to(readings, @latest_minute) }
+  claim @found.readings.size == @layout.sensors.size
+  claim every readings in @found.readings { rise_to(readings, @found.latest_minute) }
   claim @line.size <= max_kept_bytes
 
   // It holds what the spec says of the lines that have ended, however they were cut into pieces.
-  claim if @first_fault is some(fault) {
+  claim if @found.first_fault is some(fault) {
     grammar.is_first_fault(ended_lines(@fed), @layout.columns, fault)
   } else {
     grammar.first_fault(ended_lines(@fed), @layout.columns) is none
-      and are_each_sensors(ended_lines(@fed), @layout, @readings)
-      and @latest_minute == grammar.latest_minute(ended_lines(@fed))
-      and @line_number == ended_lines(@fed).size + 1
+      and are_each_sensors(ended_lines(@fed), @layout, @found.readings)
+      and @found.latest_minute == grammar.latest_minute(ended_lines(@fed))
+      and @found.line_number == ended_lines(@fed).size + 1
       and @line == kept_part(open_line(@fed))
   }
 
 pub fn Parser.new(layout: Layout) -> Parser {
   claim result.fed == [] and result.layout == layout
 
-  Parser { layout, readings: List.filled(layout.sensors.size, List<Reading>()) }
+  readings = List.filled(layout.sensors.size, List<Reading>())
+  Parser { layout, found: Findings { readings } }
 }
 
 // Takes the log's next bytes, which may end anywhere in a line. A fault is held for `finish`, since
@@ -74,15 +81,16 @@ pub fn Parser.finish(take self) -> List<Log> {
   claim if succeeds { grammar.reads_as(old @fed, old @layout, result) }
   claim if fails failure { grammar.fails_as(old @fed, old @layout, failure) }
 
-  if @first_fault is some(fault) { fail fault }
+  if @found.first_fault is some(fault) { fail fault }
 
   // The part that was kept shows whether the last line is ignored.
   proof kept_part_is_enough(open_line(@fed), @layout.columns)
 
   // Only its LF shows that a reading is whole: `60,-1` may be the start of `60,-15`.
-  if text_unless_ignored(@line) is not none { fail Failure.unfinished(@line_number) }
+  if text_unless_ignored(@line) is not none { fail Failure.unfinished(@found.line_number) }
 
-  Parser { layout, readings: by_sensor, latest_minute, .. } = take self
+  Parser { layout, found, .. } = take self
+  Findings { readings: by_sensor, latest_minute, .. } = take found
   var logs = List<Log>()
   for i, readings in take by_sensor {
     if readings.is_empty() { fail Failure.empty(layout.sensors[i].name) }
@@ -103,12 +111,8 @@ fn Parser.add_whole_line(edit self, line: [u8]) {
   proof line_extends(@fed, line)
   proof line_ends(@fed + line)
   @fed = proof_only(@fed + line + ['\n'])
-  if @first_fault is not none { return }
-  accept_line(line, @layout, @line_number, edit @latest_minute, edit @readings) catch fault {
-    @first_fault = fault
-  }
-
-  @line_number += 1
+  if @found.first_fault is not none { return }
+  @found.add_line(line, @layout)
 }
 
 fn Parser.extend_line(edit self, piece: [u8]) {
@@ -129,32 +133,30 @@ fn Parser.end_line(edit self) {
   // The part of it that was kept can stand for it.
   proof kept_part_is_enough(open_line(@fed), @layout.columns)
   @fed = proof_only(@fed + ['\n'])
-  if @first_fault is not none { return }
-  accept_line(@line, @layout, @line_number, edit @latest_minute, edit @readings) catch fault {
-    @first_fault = fault
-  }
-
+  if @found.first_fault is not none { return }
+  @found.add_line(@line, @layout)
   @line.clear()
+}
+
+// Counts a line, and records its readings or its fault. This and `accept_line` are inline so that
+// an ignored line doesn't cost a call.
+inline fn Findings.add_line(edit self, line: [u8], layout: Layout) {
+  proved require @first_fault is none  // Later lines are skipped faster if the caller tests this.
+  proved require @readings.size == layout.sensors.size
+
+  @accept_line(line, layout) catch fault { @first_fault = fault }
   @line_number += 1
 }
 
-// This takes fields and not the Parser, whose claims don't hold halfway through a line. It's inline
-// so that an ignored line doesn't cost a call.
-inline fn accept_line(
-  kept: [u8],
-  layout: Layout,
-  line_number: Int,
-  edit latest_minute: Minute?,
-  edit readings: List<List<Reading>>,
-) {
-  proved require readings.size == layout.sensors.size
-  claim readings.size == (old readings).size
+inline fn Findings.accept_line(edit self, line: [u8], layout: Layout) {
+  proved require @readings.size == layout.sensors.size
+  claim @readings.size == (old @readings).size
 
-  line = text_unless_ignored(kept) else return
-  (minute, row) = parse_line(line, layout.columns, line_number)
-  if latest_minute is some(latest) and minute <= latest { fail Failure.order(line_number) }
-  latest_minute = minute
-  add_row(layout, minute, row, edit readings)
+  text = text_unless_ignored(line) else return
+  (minute, row) = parse_line(text, layout.columns, @line_number)
+  if @latest_minute is some(latest) and minute <= latest { fail Failure.order(@line_number) }
+  @latest_minute = minute
+  add_row(layout, minute, row, edit @readings)
 }
 
 // Adds a reading for each sensor that has a temperature in this row.
