@@ -121,7 +121,7 @@ The claims are stated in the terms of src/terms.stet and src/grammar.stet, which
 ## What's only tested
 - Which command lines are accepted, which of their faults is reported, and which argument is FILE.
 - The words on standard error.
-- That a broken stream, a bad block or a file that's cut short shows up as a failed read (src/main.tests, and test/broken_input.sh on a real terminal).
+- That a broken stream, a bad block or a file that's cut short shows up as a failed read (src/input.tests, and test/broken_input.sh on a real terminal).
 - That a file that's overwritten while it's read gets the outcome of one whole version or is `unreadable`, and that whole lines added by a logger don't make a run fail. "Replacing a log" says which changes can't be seen.
 - That a run gets one whole version if a file is renamed over its log, or over a link to it, before any one of its system calls (test/replaced_log.sh).
 - Later readings don't change a certificate (P5), and comments, empty lines and CRLF don't change the output (P6), for a plain log or a pour, with or without `--max-spike`.

@@ -67,7 +67,8 @@ fn run() -> Verdict {
 }
 
 // The list of ports is the spec's Reach: no clock, network, randomness or environment variables.
-fn main() -> u8 uses Env.args, files.read, Stdin, Stdout.write_unbuffered, Stderr {
+// It's public so that harness.tests can run it.
+pub fn main() -> u8 uses Env.args, files.read, Stdin, Stdout.write_unbuffered, Stderr {
   // Nothing is read or printed but what the claims above cover.
   claim run.calls.size == 1
   claim never uses Stdout except [run]

@@ -1,16 +1,12 @@
 // These tests run the real main on a simulated machine.
-import io
 import random
 import shlex
-import system { FakeDisk, FakeEnv, FakeStdin, FakeStdout, FsError, OpenFile }
+import system { FakeDisk }
 import server/scenarios { CommandResult, run_command, write_file }
+import ./harness { run_on_input, usual, with_tool }
 import ./model { Entry, Settings, certified, failed, governed, pending, refused }
 import ./samples { log_of }
 import ./maturity
-
-fn with_tool(scene: fn()) { scenarios.run(main, autostart: false, scene) }
-
-const usual = "--target 30 --datum 0 --max-gap 60"
 
 test "the given examples that are certified" with scenarios {
   with_tool(() => {
@@ -386,276 +382,6 @@ test "a byte-order mark makes the first line malformed" with scenarios {
   with_tool(() => {
     expect run_command(usual, "\u{feff}0,20\n60,20\n") == failed("malformed 1")
   })
-}
-
-// Input that stops being readable part of the way through. The simulated machine can't do that, so
-// these tests give main their own fakes.
-
-// Standard input that gives these bytes, and then fails where it would have ended.
-shared type BrokenStdin { unread: List<u8>, reason: FsError }
-
-BrokenStdin is Stdin {
-  fn read(edit self, _max_bytes: Int) -> Stdin.read { :failed(@reason) }
-
-  fn read_into(edit self, edit into: [u8]) -> Stdin.read_into {
-    count = min(into.size, @unread.size)
-    if count == 0 { return :failed(@reason) }
-    for i in 0..count { into[i] = @unread[i] }
-    @unread.remove_range(0, count)
-    :ok(count)
-  }
-
-  fn open_file(self) -> Stdin.open_file { :stream }
-  fn stat_file(self) -> Stdin.stat_file { :stream }
-}
-
-// A disk on which a read past the first `good_bytes` of the file `log` fails, or finds that another
-// program has just cut the file short, or has added to it yet again.
-type Damage = bad_block | cut_short | keeps_growing
-type DamagedDisk { good_bytes: Size, damage: Damage }
-
-DamagedDisk is Disk {
-  fn read_at_yielding(self, file: OpenFile, at: Int, edit into: [u8]) -> Disk.read_at_yielding {
-    if at + into.size > @good_bytes {
-      match @damage {
-        :bad_block => return :failed(:other)
-        :cut_short => io.open_to_write("log").resize(@good_bytes) catch e { panic("{e}") }
-        :keeps_growing => io.open_to_write("log").add("#") catch e { panic("{e}") }
-      }
-    }
-
-    match Disk.read_at(file, at, edit into) {
-      :ok(count) => :ok(count)
-      :failed(reason) => :failed(reason)
-    }
-  }
-
-  forward open, open_like, open_to_change, open_above, save_target, draft, draft_in_turn, draft_like
-  forward create_to_replace, publish, copy_range, read_at, write_at, sync, sync_yielding
-  forward resize, reserve, truncate_and_reopen, size, stat_file, lock, is_locked, sync_parent
-  forward unlink, keep_open, free_space, close, real_path
-}
-
-shared type FakeStderr { written: List<u8> = [] }
-
-FakeStderr is Stderr {
-  fn write(edit self, bytes: [u8]) -> Stderr.write {
-    @written.extend(bytes)
-    :done
-  }
-}
-
-// Runs main on the caller's standard input and disk.
-fn run_main(arguments: Str) -> CommandResult {
-  var env = FakeEnv.new(), stdout = FakeStdout.new(), stderr = FakeStderr {}
-  env.arguments = arguments.words().map(word => copy word)
-  exit_code = with Env = take env, Stdout = edit stdout, Stderr = edit stderr { main() }
-  CommandResult { exit_code, stdout: stdout.out.utf8_lossy(), stderr: stderr.written.utf8_lossy() }
-}
-
-fn run_on_input(arguments: Str, log: [u8]) -> CommandResult {
-  with Stdin = FakeStdin.new(log) { run_main(arguments) }
-}
-
-// A log for each way that a run can end once the input has been read.
-fn each_outcome() -> (Str, CommandResult) {
-  each(
-    ("0,20\n60,20\n120,20\n", certified("30.0", 90)),
-    ("0,20\n60,20\n", pending("20.0", "90")),
-    ("0,20\n61,20\n", refused("0.0", 0, 61)),
-    ("0,20\n60,2", failed("unfinished 2")),
-    ("0,20\nhot\n60,20\n", failed("malformed 2")),
-    ("0,20\n30,121\n60,20\n", failed("range 2")),
-    ("0,20\n0,20\n60,20\n", failed("order 2")),
-    ("# none\n", failed("empty")),
-  )
-}
-
-test "standard input that fails after any number of bytes is unreadable"
-    with Fs, Disk, FileInfo, FileControl = FakeDisk.new() {
-  (log, outcome) = each_outcome()
-  with Stdin = FakeStdin.new(log) { expect run_main(usual) == outcome }
-
-  reason = each(FsError.other, :busy, :closed, :missing)
-  for good_bytes in 0..=log.size {
-    with Stdin = (BrokenStdin { unread: copy log.bytes[..good_bytes], reason }) {
-      expect run_main(usual) == failed("unreadable")
-    }
-  }
-}
-
-test "a file that fails, is cut short or keeps growing while it's read is unreadable"
-    with Fs, Disk, FileInfo, FileControl = FakeDisk.new(), Stdin = FakeStdin.new("") {
-  // The comment makes the file take several reads, of which the first decides the outcome.
-  (start, outcome) = each_outcome()
-  log = concat([start, "#".repeat(20_000)])
-  Fs.write_file("log", log)
-  expect run_main("{usual} log") == outcome
-
-  good_bytes = each(0, start.size, 4096, 10_000, log.size - 1)
-  with Disk = (DamagedDisk { good_bytes, damage: each(Damage.all) }) {
-    expect run_main("{usual} log") == failed("unreadable")
-  }
-}
-
-test "a file whose opening is denied is tried once more, and is then unreadable"
-    with Fs, Disk, FileInfo, FileControl = FakeDisk.new(), Stdin = FakeStdin.new("") {
-  (log, outcome) = each_outcome()
-  Fs.write_file("log", log)
-  denials = each(1, 2)
-  for _ in 0..denials { Disk.open.answer_next(:failed(:denied)) }
-  expect run_main("{usual} log") == if denials == 1 { outcome } else { failed("unreadable") }
-}
-
-// A disk on which another program overwrites `file` in place, as `cp` does, once this many
-// reads of its bytes, its size or its time have been made.
-type BusyDisk { file: io.File, reads_left: Int, new_log: List<u8> }
-
-fn BusyDisk.let_writer_in(edit self) {
-  if @reads_left == 0 {
-    {
-      @file.resize(0)
-      @file.write_at(0, @new_log)
-    } catch e {
-      panic("{e}")
-    }
-  }
-
-  @reads_left -= 1
-}
-
-BusyDisk is Disk {
-  fn read_at_yielding(
-    edit self,
-    file: OpenFile,
-    at: Int,
-    edit into: [u8],
-  ) -> Disk.read_at_yielding {
-    @let_writer_in()
-    Disk.read_at_yielding(file, at, edit into)
-  }
-
-  fn size(edit self, file: OpenFile) -> Disk.size {
-    @let_writer_in()
-    Disk.size(file)
-  }
-
-  fn stat_file(edit self, file: OpenFile) -> Disk.stat_file {
-    @let_writer_in()
-    Disk.stat_file(file)
-  }
-
-  forward open, open_like, open_to_change, open_above, save_target, draft, draft_in_turn, draft_like
-  forward create_to_replace, publish, copy_range, read_at, write_at, sync, sync_yielding
-  forward resize, reserve, truncate_and_reopen, lock, is_locked, sync_parent
-  forward unlink, keep_open, free_space, close, real_path
-}
-
-// Standard input after `< log`. It can only be read as a file.
-type RedirectedStdin {}
-
-RedirectedStdin is Stdin {
-  fn read(self, _max_bytes: Int) -> Stdin.read { panic("read as a stream") }
-  fn read_into(self, edit _into: [u8]) -> Stdin.read_into { panic("read as a stream") }
-
-  fn open_file(self) -> Stdin.open_file {
-    :ok(io.open("log").into_handle() catch e { panic("{e}") })
-  }
-
-  fn stat_file(self) -> Stdin.stat_file {
-    :ok(io.open("log").stat() catch e { panic("{e}") })
-  }
-}
-
-// The log is FILE, or standard input is redirected from it.
-type Route = named | redirected
-
-// The outcomes of runs with the overwrite before each of their reads in turn.
-fn outcomes_if_overwritten(
-  arguments: Str,
-  route: Route,
-  old_log: [u8],
-  new_log: [u8],
-) -> List<CommandResult> {
-  var outcomes = List<CommandResult>()
-  loop {
-    io.save("log", old_log)
-    if route is :redirected {
-      Stdin.open_file.answer_next(:ok(io.open("log").into_handle()))
-    }
-
-    var disk = BusyDisk { file: io.open_to_write("log"), reads_left: outcomes.size, new_log }
-    outcome = with Disk = edit disk {
-      match route {
-        :named => run_main("{arguments} log")
-        :redirected => with Stdin = (RedirectedStdin {}) { run_main(arguments) }
-      }
-    }
-
-    if disk.reads_left >= 0 { return outcomes }  // The run ended before the writer's turn.
-    outcomes.push(outcome)
-  }
-}
-
-test "two logs that fall short don't add up to a certificate when one overwrites the other"
-    with Fs, Disk, FileInfo, FileControl = FakeDisk.new(), Stdin = FakeStdin.new("") {
-  comment = "#".repeat(5000)
-  outcomes =
-    outcomes_if_overwritten(usual, :named, "0,40\n{comment}\n60,10\n", "0,10\n{comment}\n60,40\n")
-  expect outcomes.size > 2
-
-  allowed = [pending("25.0", "90"), pending("25.0", "68"), failed("unreadable")]
-  expect outcomes.filter(outcome => not allowed.has(outcome)) == []
-}
-
-test "a file that has shrunk isn't read again, since it may be half written"
-    with Fs, Disk, FileInfo, FileControl = FakeDisk.new(), Stdin = FakeStdin.new("") {
-  // The last of these runs has read every byte before the cut. What's left would be certified.
-  outcomes = outcomes_if_overwritten(usual, each(Route.all), "0,65\n60,-1\n90,5\n", "0,65\n60,-1\n")
-  expect outcomes.last() == failed("unreadable")
-}
-
-// The sample's log, with a comment somewhere in it that brings it to `size` bytes.
-fn padded_log(edit rng: random.Rng, sample: samples.Sample, size: Int) -> List<u8> {
-  var lines = copy sample.lines
-  lines.insert(rng.below(lines.size + 1), "#".repeat(size - lines.sum(line => line.size + 1) - 1))
-  log_of(lines).into_bytes()
-}
-
-test "a file that's overwritten gets the outcome of one whole version, or is unreadable" (seed: u64)
-    with Fs, Disk, FileInfo, FileControl = FakeDisk.new(), Stdin = FakeStdin.new("") {
-  var rng = random.new(seed)
-  sample = samples.valid(edit rng)
-  size = rng.between(2000, 15_000)
-  old_log = padded_log(edit rng, sample, size)
-  for new_size in [size - rng.between(1, 500), size, size + rng.between(1, 500)] {
-    new_log = padded_log(edit rng, samples.valid(edit rng), new_size)
-    allowed = [
-      sample.settings.outcome(old_log),
-      sample.settings.outcome(new_log),
-      failed("unreadable"),
-    ]
-    for route in Route.all {
-      outcomes = outcomes_if_overwritten(sample.arguments, route, old_log, new_log)
-      expect not outcomes.is_empty()
-      expect outcomes.filter(outcome => not allowed.has(outcome)) == []
-    }
-  }
-}
-
-test "a file that its logger adds to gets the outcome from before or after that" (seed: u64)
-    with Fs, Disk, FileInfo, FileControl = FakeDisk.new(), Stdin = FakeStdin.new("") {
-  var rng = random.new(seed)
-  sample = samples.valid(edit rng)
-  new_log = padded_log(edit rng, sample, rng.between(2000, 15_000))
-  last_end = new_log[..rng.below(new_log.size)].find_last('\n') else -1
-  old_log = new_log[..last_end + 1]
-  allowed = [sample.settings.outcome(old_log), sample.settings.outcome(new_log)]
-  for route in Route.all {
-    outcomes = outcomes_if_overwritten(sample.arguments, route, old_log, new_log)
-    expect not outcomes.is_empty()
-    expect outcomes.filter(outcome => not allowed.has(outcome)) == []
-  }
 }
 
 // Generated logs. Most steps and temperatures are near G and the datum, and the target is small, so
