@@ -115,18 +115,18 @@ test "a file that's overwritten gets the outcome of one whole version, or is unr
   seed: u64,
 ) {
   var rng = random.new(seed)
-  sample = samples.valid(edit rng)
+  sample = samples.valid(edit rng, :plain)
   size = rng.between(2000, 15_000)
   old_log = padded_log(edit rng, sample, size)
   for new_size in [size - rng.between(1, 500), size, size + rng.between(1, 500)] {
-    new_log = padded_log(edit rng, samples.valid(edit rng), new_size)
+    new_log = padded_log(edit rng, samples.valid(edit rng, :plain), new_size)
     allowed = [
       sample.settings.outcome(old_log),
       sample.settings.outcome(new_log),
       failed("unreadable"),
     ]
     for route in Route.all {
-      outcomes = outcomes_if_overwritten(sample.arguments, route, old_log, new_log)
+      outcomes = outcomes_if_overwritten(sample.arguments(), route, old_log, new_log)
       expect not outcomes.is_empty()
       expect outcomes.filter(outcome => not allowed.has(outcome)) == []
     }
@@ -135,13 +135,13 @@ test "a file that's overwritten gets the outcome of one whole version, or is unr
 
 test "a file that its logger adds to gets the outcome from before or after that" (seed: u64) {
   var rng = random.new(seed)
-  sample = samples.valid(edit rng)
+  sample = samples.valid(edit rng, :plain)
   new_log = padded_log(edit rng, sample, rng.between(2000, 15_000))
   last_end = new_log[..rng.below(new_log.size)].find_last('\n') else -1
   old_log = new_log[..last_end + 1]
   allowed = [sample.settings.outcome(old_log), sample.settings.outcome(new_log)]
   for route in Route.all {
-    outcomes = outcomes_if_overwritten(sample.arguments, route, old_log, new_log)
+    outcomes = outcomes_if_overwritten(sample.arguments(), route, old_log, new_log)
     expect not outcomes.is_empty()
     expect outcomes.filter(outcome => not allowed.has(outcome)) == []
   }

@@ -5,7 +5,7 @@ import system { FakeDisk }
 import server/scenarios { CommandResult, run_command, write_file }
 import ./harness { run_on_input, usual, with_tool }
 import ./model { Entry, Settings, certified, failed, governed, pending, refused }
-import ./samples { log_of }
+import ./samples { Kind, Sample, log_of, untidy_log }
 import ./maturity
 
 test "the given examples that are certified" with scenarios {
@@ -472,29 +472,42 @@ test "comments, empty lines and CRLF don't change the output (P6)" (
 
 // Logs from the whole of the spec's Limits, first valid and then with faults.
 
-test "the output matches the model for any settings, minutes and temperatures" (seed: u64)
-    with scenarios {
+fn check_valid_logs(seed: u64, kind: Kind, is_tidy: Bool = true) {
   var rng = random.new(seed)
-  with_tool(
-    () => for _ in 0..10 {
-      sample = samples.valid(edit rng)
-      expect run_command(sample.arguments, log_of(sample.lines))
-        == sample.settings.verdict(sample.entries)
+  with_tool(() => {
+    for _ in 0..10 {
+      sample = samples.valid(edit rng, kind)
+      lines = sample.lines
+      log = if is_tidy { log_of(lines).into_bytes() } else { untidy_log(edit rng, lines) }
+      expect run_command(sample.arguments(), log) == sample.expected()
     }
-  )
+  })
+}
+
+test "a plain log from anywhere within the limits matches the model" (seed: u64) with scenarios {
+  check_valid_logs(seed, :plain)
+}
+
+test "a pour from anywhere within the limits matches the model" (seed: u64) with scenarios {
+  check_valid_logs(seed, :pour)
+}
+
+test "a pour with comments, empty lines and CRLF matches the model (P6)" (seed: u64)
+    with scenarios {
+  check_valid_logs(seed, :pour, is_tidy: false)
 }
 
 test "those samples reach every status at the far ends of the limits" {
   var rng = random.new(1), reached = Set<(Int, Text)>()
   for _ in 0..2000 {
-    sample = samples.valid(edit rng)
-    code = sample.settings.verdict(sample.entries).exit_code
+    sample = samples.valid(edit rng, :plain)
+    code = sample.expected().exit_code
     if sample.settings.target > 10_000 { reached.add((code, "large target")) }
     if sample.settings.max_gap == 1 { reached.add((code, "least G")) }
     if sample.settings.max_gap == 1440 { reached.add((code, "greatest G")) }
-    if sample.entries.any(entry => entry.1 == -5000) { reached.add((code, "coldest")) }
-    if sample.entries.any(entry => entry.1 == 12_000) { reached.add((code, "hottest")) }
-    if sample.entries.first() is some((start, _)) and start > 990_000 {
+    if sample.rows.any(row => row.1[0] == -5000) { reached.add((code, "coldest")) }
+    if sample.rows.any(row => row.1[0] == 12_000) { reached.add((code, "hottest")) }
+    if sample.rows.first() is some((start, _)) and start > 990_000 {
       reached.add((code, "late start"))
     }
   }
@@ -509,42 +522,64 @@ test "those samples reach every status at the far ends of the limits" {
 test "some of those samples are refused only for a dead sensor" {
   var rng = random.new(1), count = 0
   for _ in 0..200 {
-    sample = samples.valid(edit rng)
-    remaining = sample.entries.filter(entry => entry.1 is not none)
-    if sample.settings.verdict(sample.entries) != sample.settings.verdict(remaining) { count += 1 }
+    sample = samples.valid(edit rng, :plain)
+    remaining = sample.rows.filter(row => row.1[0] is not none)
+    if sample.expected() != sample.settings.outcome_of_rows(remaining, []) { count += 1 }
   }
 
   expect count > 0
 }
 
-test "wherever a log is cut, what's left gets the whole log's certificate or none" (seed: u64)
-    with Fs, Disk, FileInfo, FileControl = FakeDisk.new() {
+fn check_cuts(seed: u64, kind: Kind) {
   var rng = random.new(seed)
-  sample = samples.valid(edit rng)
-  log = samples.untidy_log(edit rng, sample.lines)
-  whole = sample.settings.verdict(sample.entries)
-  for size in 0..=log.size {
-    outcome = run_on_input(sample.arguments, log[..size])
+  sample = samples.valid(edit rng, kind)
+  log = untidy_log(edit rng, sample.lines)
+  arguments = sample.arguments()
+  whole = sample.expected()
+
+  // A pour's log can be long, so it gets every cut in one stretch, which is longer than any line.
+  start = if kind is :pour { rng.between(0, log.size) } else { 0 }
+  end = if kind is :pour { min(start + 250, log.size) } else { log.size }
+  for size in start..=end {
+    outcome = run_on_input(arguments, log[..size])
     if outcome.exit_code == 0 or size == log.size { expect outcome == whole }
   }
 }
 
-test "a log with faults fails as the model does, and on the same line" (seed: u64) with scenarios {
+test "wherever a plain log is cut, it gets the same certificate or none (P7)" (seed: u64)
+    with Fs, Disk, FileInfo, FileControl = FakeDisk.new() {
+  check_cuts(seed, :plain)
+}
+
+test "wherever a pour's log is cut, it gets the same certificate or none (P7)" (seed: u64)
+    with Fs, Disk, FileInfo, FileControl = FakeDisk.new() {
+  check_cuts(seed, :pour)
+}
+
+fn check_faulty_logs(seed: u64, kind: Kind) {
   var rng = random.new(seed)
-  with_tool(
-    () => for _ in 0..20 {
-      sample = samples.valid(edit rng)
+  with_tool(() => {
+    for _ in 0..20 {
+      sample = samples.valid(edit rng, kind)
       log = samples.disturbed_log(edit rng, sample.lines)
-      expect run_command(sample.arguments, log) == sample.settings.outcome(log)
+      expect run_command(sample.arguments(), log) == sample.settings.outcome(log, sample.list)
     }
-  )
+  })
+}
+
+test "a plain log with faults fails as the model does" (seed: u64) with scenarios {
+  check_faulty_logs(seed, :plain)
+}
+
+test "a pour's log with faults fails as the model does" (seed: u64) with scenarios {
+  check_faulty_logs(seed, :pour)
 }
 
 test "those logs reach every outcome, and each fault on early and late lines" {
   // The rarest of these comes up about once in 3,000 logs.
   var rng = random.new(1), reached = Set<Text>()
   for _ in 0..20_000 {
-    sample = samples.valid(edit rng)
+    sample = samples.valid(edit rng, :plain)
     outcome = sample.settings.outcome(samples.disturbed_log(edit rng, sample.lines))
     reached.add((outcome.stdout + outcome.stderr).lines()[0])
   }
@@ -560,7 +595,7 @@ test "a command line with faults fails as the model does" (seed: u64) with scena
   var rng = random.new(seed)
   with_tool(
     () => for _ in 0..20 {
-      sample = samples.valid(edit rng)
+      sample = samples.valid(edit rng, :plain)
       arguments = sample.disturbed_arguments(edit rng)
       files = Map.of_pairs<Text, Text>([("log", log_of(sample.lines)), ("-", "hot")])
       for name, contents in files { write_file(name, contents) }
@@ -575,7 +610,7 @@ test "a command line with faults fails as the model does" (seed: u64) with scena
 test "those command lines reach every fault of theirs, and a verdict" {
   var rng = random.new(1), reached = Set<Text>()
   for _ in 0..200 {
-    arguments = samples.valid(edit rng).disturbed_arguments(edit rng)
+    arguments = samples.valid(edit rng, :plain).disturbed_arguments(edit rng)
     reached.add(model.run(arguments, Map(), "0,25\n").stderr)
   }
 
@@ -585,25 +620,11 @@ test "those command lines reach every fault of theirs, and a verdict" {
   }
 }
 
-// Pours with up to 16 columns, among them backup probes and dashes.
-
-test "a pour's output matches the model, however its log is spaced" (seed: u64) with scenarios {
-  var rng = random.new(seed)
-  with_tool(
-    () => for _ in 0..5 {
-      sample = samples.valid_pour(edit rng)
-      expected = sample.settings.pour_verdict(sample.list, sample.rows)
-      expect run_command(sample.arguments(), log_of(sample.lines)) == expected
-      expect run_command(sample.arguments(), samples.untidy_log(edit rng, sample.lines)) == expected
-    }
-  )
-}
-
 test "those pours reach every status with ties, with mixed sensors and with 16 of them" {
   var rng = random.new(1), reached = Set<Text>()
   for _ in 0..3000 {
-    sample = samples.valid_pour(edit rng)
-    lines = sample.settings.pour_verdict(sample.list, sample.rows).stdout.lines()
+    sample = samples.valid(edit rng, :pour)
+    lines = sample.expected().stdout.lines()
     [status, _, third_line, governs, ..] = lines else continue
     sensors = lines[4..]
     alike = sensors.count(line => line.ends_with(third_line))
@@ -622,25 +643,14 @@ test "those pours reach every status with ties, with mixed sensors and with 16 o
   }
 }
 
-test "a pour's log with faults fails as the model does" (seed: u64) with scenarios {
-  var rng = random.new(seed)
-  with_tool(
-    () => for _ in 0..10 {
-      sample = samples.valid_pour(edit rng)
-      log = samples.disturbed_log(edit rng, sample.lines)
-      expect run_command(sample.arguments(), log) == sample.settings.outcome(log, sample.list)
-    }
-  )
-}
-
 test "each sensor's line says what a log of it alone gets (P10)" (seed: u64)
     with Fs, Disk, FileInfo, FileControl = FakeDisk.new() {
   var rng = random.new(seed)
-  sample = samples.valid_pour(edit rng)
+  sample = samples.valid(edit rng, :pour)
   together = run_on_input(sample.arguments(), log_of(sample.lines))
   for i, name in model.names_in(sample.list) {
     entries = model.entries_of(name, sample.list, sample.rows)
-    lines = entries.map(((minute, measured)) => samples.line_of(edit rng, minute, [measured]))
+    lines = samples.lines_for(edit rng, entries.map(((minute, measured)) => (minute, [measured])))
     alone = run_on_input(sample.options, log_of(lines))
     if alone == failed("empty") {
       expect together == failed("empty {name}")
@@ -656,44 +666,31 @@ test "each sensor's line says what a log of it alone gets (P10)" (seed: u64)
   expect together.exit_code != 2
 }
 
-test "once a pour is certified, later readings don't change its output (P5)" (seed: u64)
-    with Fs, Disk, FileInfo, FileControl = FakeDisk.new() {
-  var rng = random.new(seed), certificate: CommandResult? = none
-  sample = samples.valid_pour(edit rng)
+// Runs on none of the log's lines, then on one, and so on, and returns those outcomes. Once one is
+// a certificate, the rest have to be the same.
+fn check_line_by_line(sample: Sample) -> List<CommandResult> {
+  var outcomes = List<CommandResult>()
   for count in 0..=sample.lines.size {
     outcome = run_on_input(sample.arguments(), log_of(sample.lines[..count]))
-    if certificate is some(first) { expect outcome == first }
-    if outcome.exit_code == 0 { certificate = outcome }
+    if outcomes.last() is some(previous) and previous.exit_code == 0 { expect outcome == previous }
+    outcomes.push(outcome)
   }
+
+  outcomes
 }
 
-test "wherever a pour's log is cut, what's left gets the whole log's certificate or none" (
-  seed: u64,
-) with Fs, Disk, FileInfo, FileControl = FakeDisk.new() {
+test "once a pour is certified, later readings don't change its output (P5)" (seed: u64)
+    with Fs, Disk, FileInfo, FileControl = FakeDisk.new() {
   var rng = random.new(seed)
-  sample = samples.valid_pour(edit rng)
-  log = samples.untidy_log(edit rng, sample.lines)
-  whole = sample.settings.pour_verdict(sample.list, sample.rows)
-
-  // These logs can be long, so it tries every cut in one stretch, which is longer than any line.
-  start = rng.between(0, log.size)
-  for size in start..=min(start + 250, log.size) {
-    outcome = run_on_input(sample.arguments(), log[..size])
-    if outcome.exit_code == 0 or size == log.size { expect outcome == whole }
-  }
+  _ = check_line_by_line(samples.valid(edit rng, :pour))
 }
-
-// Some of the samples above have `--max-spike`. These all do, and are full of spikes.
 
 test "a spiky log matches the model after each line, and keeps any certificate (P5)" (seed: u64)
     with Fs, Disk, FileInfo, FileControl = FakeDisk.new() {
-  var rng = random.new(seed), certificate: CommandResult? = none
-  sample = samples.spiky_pour(edit rng)
-  for count in 0..=sample.lines.size {
-    outcome = run_on_input(sample.arguments(), log_of(sample.lines[..count]))
-    expect outcome == sample.settings.pour_verdict(sample.list, sample.rows[..count])
-    if certificate is some(first) { expect outcome == first }
-    if outcome.exit_code == 0 { certificate = outcome }
+  var rng = random.new(seed)
+  sample = samples.valid(edit rng, :spiky)
+  for count, outcome in check_line_by_line(sample) {
+    expect outcome == sample.settings.outcome_of_rows(sample.rows[..count], sample.list)
   }
 }
 
@@ -705,7 +702,7 @@ test "the option never brings a strike minute forward, or earns a certificate (P
     with Fs, Disk, FileInfo, FileControl = FakeDisk.new() {
   var rng = random.new(seed)
   for _ in 0..10 {
-    sample = samples.spiky_pour(edit rng)
+    sample = samples.valid(edit rng, :spiky)
     log = log_of(sample.lines)
     strike = strike_in(run_on_input(sample.arguments(), log)) else continue
 
@@ -719,7 +716,7 @@ test "the option never brings a strike minute forward, or earns a certificate (P
 test "in those logs, spikes and hot last readings lead to every status that they can" {
   var rng = random.new(1), reached = Set<Text>()
   for _ in 0..3000 {
-    sample = samples.spiky_pour(edit rng)
+    sample = samples.valid(edit rng, :spiky)
     entries = model.entries_of("a", sample.list, sample.rows)
     blanked = model.blanked(entries, sample.settings.max_spike else panic("it has the option"))
     outcome = sample.settings.verdict(entries)

@@ -131,7 +131,7 @@ fn Alone.tenths(self) -> Int {
 }
 
 // R11 to R19 on a valid log.
-pub fn Settings.pour_verdict(self, list: [Text], rows: [Row]) -> CommandResult {
+fn Settings.pour_verdict(self, list: [Text], rows: [Row]) -> CommandResult {
   var sensors = List<Alone>()
   for name in names_in(list) {
     outcome = @verdict(entries_of(name, list, rows))
@@ -167,6 +167,15 @@ pub fn Settings.pour_verdict(self, list: [Text], rows: [Row]) -> CommandResult {
   governed(summary, governing.name, lines.map(line => line[..]))
 }
 
+// The outcome of a valid log. `list` has the entries of `--sensors`, and is empty without it.
+pub fn Settings.outcome_of_rows(self, rows: [Row], list: [Text]) -> CommandResult {
+  if list.is_empty() {
+    return @verdict(rows.map(((minute, measured)) => (minute, measured[0])))
+  }
+
+  @pour_verdict(list, rows)
+}
+
 // Every way to write a number's digits, point and sign, with 9 standing for any digit.
 fn shapes(signs: [Str], max_digits: Int, endings: [Str]) -> List<Text> {
   var all = List<Text>()
@@ -200,8 +209,7 @@ fn hundredths_in(text: [u8]) -> Int {
   if text[0] == '-' { -value } else { value }
 }
 
-// The outcome for any bytes at all, with the whole log in memory and no line cut short. `list` has
-// the entries of `--sensors`, and is empty without that option.
+// The outcome for any bytes at all, with the whole log in memory and no line cut short.
 pub fn Settings.outcome(self, log: [u8], list: [Text] = []) -> CommandResult {
   var rows = List<Row>()
   lines = log.split('\n').list()
@@ -228,11 +236,7 @@ pub fn Settings.outcome(self, log: [u8], list: [Text] = []) -> CommandResult {
     rows.push((minute, measured))
   }
 
-  if list.is_empty() {
-    return @verdict(rows.map(((minute, measured)) => (minute, measured[0])))
-  }
-
-  @pour_verdict(list, rows)
+  @outcome_of_rows(rows, list)
 }
 
 const target_shapes = shapes([""], 6, [""])

@@ -1,10 +1,36 @@
 // Random runs from anywhere within the spec's Limits, with numbers in every spelling that it
 // allows.
 import random { Rng }
-import ./model { Entry, Row, Settings }
+import server/scenarios { CommandResult }
+import ./model { Row, Settings }
 
-// `arguments` spells `settings`, and `lines` spells `entries`.
-pub data Sample { settings: Settings, entries: List<Entry>, arguments: Text, lines: List<Text> }
+// `options` spells `settings`, and `lines` spells `rows`. `list` has the entries of `--sensors`,
+// and is empty for a plain log.
+pub data Sample {
+  settings: Settings,
+  options: Text,
+  list: List<Text>,
+  rows: List<Row>,
+  lines: List<Text>,
+}
+
+pub fn Sample.arguments(self) -> Text {
+  if @list.is_empty() { @options } else { "{@options} --sensors {@list.join(",")}" }
+}
+
+// What the model says that the run gets.
+pub fn Sample.expected(self) -> CommandResult { @settings.outcome_of_rows(@rows, @list) }
+
+pub type Kind = plain | pour | spiky
+
+// A run with no fault in its arguments or its lines.
+pub fn valid(edit rng: Rng, kind: Kind) -> Sample {
+  match kind {
+    :plain => plain_log(edit rng)
+    :pour => any_pour(edit rng)
+    :spiky => spiky_pour(edit rng)
+  }
+}
 
 // A log of these lines, each ended by LF.
 pub fn log_of(lines: [Text]) -> Text { lines.map(line => "{line}\n").join("") }
@@ -32,24 +58,24 @@ fn temperature_text(edit rng: Rng, hundredths: Int) -> Text {
   "{sign}{degrees}.{fraction.zero_pad(2)}"
 }
 
-fn entries_for(edit rng: Rng, max_gap: Int) -> List<Entry> {
+fn plain_rows(edit rng: Rng, max_gap: Int) -> List<Row> {
   // Each log has its own band of temperatures, and its own share of gaps and missed readings.
   coldest = number_in(edit rng, -5000, 12_000)
   trouble = [0.0, 0.0, 0.02, 0.3][rng.below(4)]
-  var entries = List<Entry>(), minute = number_in(edit rng, 0, 1_000_000)
+  var rows = List<Row>(), minute = number_in(edit rng, 0, 1_000_000)
   for _ in 0..number_in(edit rng, 0, 60) {
     if minute > 1_000_000 { break }
     precision = [1, 10, 100][rng.below(3)]
     temperature = number_in(edit rng, coldest, 12_000) / precision * precision
-    entries.push((minute, if rng.chance(trouble) { none } else { temperature }))
+    rows.push((minute, [if rng.chance(trouble) { none } else { temperature }]))
     minute += number_in(edit rng, 1, max_gap)
     if rng.chance(trouble) { minute += number_in(edit rng, 1, 500_000) }
   }
 
-  entries
+  rows
 }
 
-fn arguments_for(edit rng: Rng, settings: Settings) -> Text {
+fn options_for(edit rng: Rng, settings: Settings) -> Text {
   var options: List<Text> = [
     "--target {whole_text(edit rng, settings.target, 6)}",
     "--datum {temperature_text(edit rng, settings.datum)}",
@@ -64,7 +90,7 @@ fn arguments_for(edit rng: Rng, settings: Settings) -> Text {
 }
 
 // A temperature for each column, each after a comma.
-pub fn line_of(edit rng: Rng, minute: Int, fields: [Int?]) -> Text {
+fn line_of(edit rng: Rng, minute: Int, fields: [Int?]) -> Text {
   var line = whole_text(edit rng, minute, 7)
   for field in fields {
     line.push(',')
@@ -72,6 +98,10 @@ pub fn line_of(edit rng: Rng, minute: Int, fields: [Int?]) -> Text {
   }
 
   line
+}
+
+pub fn lines_for(edit rng: Rng, rows: [Row]) -> List<Text> {
+  rows.map(((minute, fields)) => line_of(edit rng, minute, fields))
 }
 
 fn any_settings(edit rng: Rng) -> Settings {
@@ -83,24 +113,12 @@ fn any_settings(edit rng: Rng) -> Settings {
   }
 }
 
-pub fn valid(edit rng: Rng) -> Sample {
+fn plain_log(edit rng: Rng) -> Sample {
   settings = any_settings(edit rng)
-  arguments = arguments_for(edit rng, settings)
-  entries = entries_for(edit rng, settings.max_gap)
-  lines = entries.map(((minute, measured)) => line_of(edit rng, minute, [measured]))
-  Sample { settings, entries, arguments, lines }
+  options = options_for(edit rng, settings)
+  rows = plain_rows(edit rng, settings.max_gap)
+  Sample { settings, options, list: [], rows, lines: lines_for(edit rng, rows) }
 }
-
-// `options` spells `settings`, `list` has the entries of `--sensors`, and `lines` spells `rows`.
-pub data Pour {
-  settings: Settings,
-  options: Text,
-  list: List<Text>,
-  rows: List<Row>,
-  lines: List<Text>,
-}
-
-pub fn Pour.arguments(self) -> Text { "{@options} --sensors {@list.join(",")}" }
 
 const sensor_names: List<Text> = [
   "a", "A", "7", "core", "edge", "edge-", "edge-2", "North-edge-09-zZ", "none", "top", "b", "c",
@@ -136,11 +154,11 @@ fn any_column(edit rng: Rng, size: Int) -> List<Int?> {
   })
 }
 
-pub fn valid_pour(edit rng: Rng) -> Pour {
+// A pour with up to 16 columns, among them backup probes and dashes.
+fn any_pour(edit rng: Rng) -> Sample {
   var settings = any_settings(edit rng)
   list = any_list(edit rng)
-  minutes =
-    entries_for(edit rng, max(1, settings.max_gap / rng.between(1, 8))).map(entry => entry.0)
+  minutes = plain_rows(edit rng, max(1, settings.max_gap / rng.between(1, 8))).map(row => row.0)
   var columns = list.map(_ => any_column(edit rng, minutes.size))
 
   // A copy makes two sensors tie.
@@ -152,13 +170,13 @@ pub fn valid_pour(edit rng: Rng) -> Pour {
   }
 
   rows = List.filled_by(minutes.size, i => (minutes[i], columns.map(column => column[i])))
-  lines = rows.map(((minute, fields)) => line_of(edit rng, minute, fields))
-  Pour { settings, options: arguments_for(edit rng, settings), list, rows, lines }
+  lines = lines_for(edit rng, rows)
+  Sample { settings, options: options_for(edit rng, settings), list, rows, lines }
 }
 
 // A pour with `--max-spike`, whose temperatures differ by about S or twice that, so that spikes and
 // near misses are both common. Some of these logs end at the last minute allowed.
-pub fn spiky_pour(edit rng: Rng) -> Pour {
+fn spiky_pour(edit rng: Rng) -> Sample {
   max_spike = number_in(edit rng, 100, 5000)
   settings = Settings {
     target: rng.between(1, 150),
@@ -180,8 +198,8 @@ pub fn spiky_pour(edit rng: Rng) -> Pour {
       }),
     ),
   )
-  lines = rows.map(((minute, fields)) => line_of(edit rng, minute, fields))
-  Pour { settings, options: arguments_for(edit rng, settings), list, rows, lines }
+  lines = lines_for(edit rng, rows)
+  Sample { settings, options: options_for(edit rng, settings), list, rows, lines }
 }
 
 // Fields on both sides of each limit on form and range. Paired up, they put two faults in one line.
@@ -292,7 +310,7 @@ const odd_lists: List<Text> = [
 
 // The sample's arguments, perhaps with sensors and the file `log`, and with up to three changes.
 pub fn Sample.disturbed_arguments(self, edit rng: Rng) -> List<Text> {
-  var words = @arguments.words().map(word => copy word)
+  var words = @arguments().words().map(word => copy word)
   if rng.chance(0.3) {
     place = 2 * rng.below(4)
     words.insert(place, odd_lists[rng.below(odd_lists.size)])
