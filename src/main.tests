@@ -5,8 +5,7 @@ import system { FakeDisk }
 import server/scenarios { CommandResult, run_command, write_file }
 import ./harness { run_on_input, usual, with_tool }
 import ./model { Entry, Settings, certified, failed, governed, pending, refused }
-import ./samples { Kind, Sample, log_of, untidy_log }
-import ./maturity
+import ./samples { Job, Kind, Line, Sample, Spacing, log_of, untidy_log }
 
 test "the given examples that are certified" with scenarios {
   with_tool(() => {
@@ -384,48 +383,13 @@ test "a byte-order mark makes the first line malformed" with scenarios {
   })
 }
 
-// Generated logs. Most steps and temperatures are near G and the datum, and the target is small, so
-// that every status and the ties between them come up.
-type Pause = Int where 1 <= it <= 40
-type Warmth = Int where -2100 <= it <= 12_000
-type SmallTarget = Int where 1 <= it <= 40
-type SmallGap = Int where 20 <= it <= 60
-
-// A line comes `pause` minutes after the one before it.
-data Line { pause: Pause, temperature: Warmth? }
-data Job { target: SmallTarget, datum: maturity.Datum, max_gap: SmallGap, lines: List<Line> }
-
-fn degrees(hundredths: Int) -> Text {
-  sign = if hundredths < 0 { "-" } else { "" }
-  "{sign}{hundredths.abs() / 100}.{(hundredths.abs() % 100).zero_pad(2)}"
+fn run_sample(sample: Sample) -> CommandResult {
+  run_command(sample.arguments(), log_of(sample.lines))
 }
 
-fn written(lines: [Line]) -> List<Text> {
-  var texts = List<Text>(), minute = -1
-  for line in lines {
-    minute += line.pause
-    texts.push("{minute},{line.temperature.map(hundredths => degrees(hundredths)) else ""}")
-  }
-
-  texts
-}
-
-fn Job.run_on(self, log: [u8]) -> CommandResult {
-  run_command("--target {@target} --datum {degrees(@datum)} --max-gap {@max_gap}", log)
-}
-
-fn Job.model(self) -> CommandResult {
-  var entries = List<Entry>(), minute = -1
-  for line in @lines {
-    minute += line.pause
-    entries.push((minute, line.temperature.map(hundredths => Int(hundredths))))
-  }
-
-  Settings { target: @target, datum: @datum, max_gap: @max_gap }.verdict(entries)
-}
-
-test "the whole output matches a minute-by-minute model" (job: Job) with scenarios {
-  with_tool(() => { expect job.run_on(log_of(written(job.lines))) == job.model() })
+test "a small log matches the model" (job: Job) with scenarios {
+  sample = job.sample()
+  with_tool(() => { expect run_sample(sample) == sample.expected() })
 }
 
 test "later readings don't change a certificate (P5)" (job: Job, later: List<Line>) with scenarios {
@@ -433,29 +397,10 @@ test "later readings don't change a certificate (P5)" (job: Job, later: List<Lin
   hot = Line { pause: 20, temperature: 12_000 }
   lines = job.lines + [hot, hot, hot]
   with_tool(() => {
-    first = job.run_on(log_of(written(lines)))
+    first = run_sample(Job { ..job, lines }.sample())
     expect first.exit_code is 0 | 3
-    expect job.run_on(log_of(written(lines + later))) == first
+    expect run_sample(Job { ..job, lines: lines + later }.sample()) == first
   })
-}
-
-type Filler = empty_line | comment(List<u8>)
-
-// What to put before a line, and how to end it.
-data Spacing { fillers: List<Filler>, is_crlf: Bool }
-
-fn Spacing.around(self, line: Str) -> List<u8> {
-  ending = if @is_crlf { "\r\n" } else { "\n" }
-  var bytes = List<u8>()
-  for filler in @fillers {
-    if filler is :comment(note) {
-      bytes.append(concat(["#", note.filter(byte => byte != '\n')]))
-    }
-
-    bytes.extend(ending)
-  }
-
-  concat([bytes, line, ending])
 }
 
 test "comments, empty lines and CRLF don't change the output (P6)" (
@@ -463,11 +408,13 @@ test "comments, empty lines and CRLF don't change the output (P6)" (
   first: Spacing,
   others: List<Spacing>,
 ) with scenarios {
-  lines = written(job.lines)
+  sample = job.sample()
   spacings = [first] + others
   var padded = List<u8>()
-  for i, line in lines + [""] { padded.append(spacings[i % spacings.size].around(line)) }
-  with_tool(() => { expect job.run_on(padded) == job.run_on(log_of(lines)) })
+  for i, line in sample.lines + [""] { padded.append(spacings[i % spacings.size].around(line)) }
+  with_tool(() => {
+    expect run_command(sample.arguments(), padded) == run_sample(sample)
+  })
 }
 
 // Logs from the whole of the spec's Limits, first valid and then with faults.

@@ -1,7 +1,7 @@
-// Random runs from anywhere within the spec's Limits, with numbers in every spelling that it
-// allows.
+// Generates runs for the tests: their arguments and their logs, valid or with faults.
 import random { Rng }
 import server/scenarios { CommandResult }
+import ./maturity { Datum }
 import ./model { Row, Settings }
 
 // `options` spells `settings`, and `lines` spells `rows`. `list` has the entries of `--sensors`,
@@ -34,6 +34,8 @@ pub fn valid(edit rng: Rng, kind: Kind) -> Sample {
 
 // A log of these lines, each ended by LF.
 pub fn log_of(lines: [Text]) -> Text { lines.map(line => "{line}\n").join("") }
+
+// Runs from anywhere within the spec's Limits, with numbers in every spelling that it allows.
 
 // Leans toward both ends of the range, at every scale.
 fn number_in(edit rng: Rng, low: Int, high: Int) -> Int {
@@ -202,6 +204,89 @@ fn spiky_pour(edit rng: Rng) -> Sample {
   Sample { settings, options: options_for(edit rng, settings), list, rows, lines }
 }
 
+// Small runs, which Stet generates and shrinks. Most steps and temperatures are near G and the
+// datum, and the target is small, so that every status and the ties between them come up.
+
+pub type Pause = Int where 1 <= it <= 40
+pub type Warmth = Int where -2100 <= it <= 12_000
+pub type SmallTarget = Int where 1 <= it <= 40
+pub type SmallGap = Int where 20 <= it <= 60
+
+// A line comes `pause` minutes after the one before it.
+pub data Line { pause: Pause, temperature: Warmth? }
+pub data Job { target: SmallTarget, datum: Datum, max_gap: SmallGap, lines: List<Line> }
+
+fn degrees_text(hundredths: Int) -> Text {
+  sign = if hundredths < 0 { "-" } else { "" }
+  "{sign}{hundredths.abs() / 100}.{(hundredths.abs() % 100).zero_pad(2)}"
+}
+
+pub fn Job.sample(self) -> Sample {
+  var rows = List<Row>(), lines = List<Text>(), minute = -1
+  for line in @lines {
+    minute += line.pause
+    rows.push((minute, [line.temperature.map(hundredths => Int(hundredths))]))
+    lines.push("{minute},{line.temperature.map(hundredths => degrees_text(hundredths)) else ""}")
+  }
+
+  settings = Settings { target: @target, datum: @datum, max_gap: @max_gap }
+  options = "--target {@target} --datum {degrees_text(@datum)} --max-gap {@max_gap}"
+  Sample { settings, options, list: [], rows, lines }
+}
+
+// Comments, empty lines and line ends.
+
+pub type Filler = empty_line | comment(List<u8>)
+
+// What to put before a line, and how to end it.
+pub data Spacing { fillers: List<Filler>, is_crlf: Bool }
+
+pub fn Spacing.around(self, line: Str) -> List<u8> {
+  ending = if @is_crlf { "\r\n" } else { "\n" }
+  var bytes = List<u8>()
+  for filler in @fillers {
+    if filler is :comment(note) {
+      bytes.append(concat(["#", note.filter(byte => byte != '\n')]))
+    }
+
+    bytes.extend(ending)
+  }
+
+  concat([bytes, line, ending])
+}
+
+// The lines among comments and empty lines. The last is empty, and follows the last LF.
+fn with_fillers(edit rng: Rng, readings: [Text]) -> List<List<u8>> {
+  var lines = List<List<u8>>()
+  for line in readings + [""] {
+    if rng.chance(0.1) { lines.push([]) }
+    if rng.chance(0.1) {
+      lines.push(
+        concat(["#", rng.bytes(rng.below([40, 200][rng.below(2)]))]).filter(b => b != '\n')
+      )
+    }
+
+    lines.push(copy line.bytes)
+  }
+
+  lines
+}
+
+fn mix_line_ends(edit rng: Rng, edit lines: List<List<u8>>) {
+  for edit line in lines {
+    if rng.chance(0.3) { line.push('\r') }
+  }
+}
+
+// A log of these readings with comments, empty lines and mixed line ends. It has no faulty line.
+pub fn untidy_log(edit rng: Rng, readings: [Text]) -> List<u8> {
+  var lines = with_fillers(edit rng, readings)
+  mix_line_ends(edit rng, edit lines)
+  lines.join(['\n'])
+}
+
+// Faults in a log or a command line.
+
 // Fields on both sides of each limit on form and range. Paired up, they put two faults in one line.
 const odd_minutes: List<Text> = [
   "", "0", "-0", "+5", "5.0", "1000000", "1000001", "9999999", "0000000", "00000000",
@@ -242,36 +327,6 @@ fn disturb(edit rng: Rng, edit lines: List<List<u8>>, at: Int) {
     }
     else => lines.swap(at, other)
   }
-}
-
-// The lines among comments and empty lines. The last is empty, and follows the last LF.
-fn with_fillers(edit rng: Rng, readings: [Text]) -> List<List<u8>> {
-  var lines = List<List<u8>>()
-  for line in readings + [""] {
-    if rng.chance(0.1) { lines.push([]) }
-    if rng.chance(0.1) {
-      lines.push(
-        concat(["#", rng.bytes(rng.below([40, 200][rng.below(2)]))]).filter(b => b != '\n')
-      )
-    }
-
-    lines.push(copy line.bytes)
-  }
-
-  lines
-}
-
-fn mix_line_ends(edit rng: Rng, edit lines: List<List<u8>>) {
-  for edit line in lines {
-    if rng.chance(0.3) { line.push('\r') }
-  }
-}
-
-// A log of these readings with comments, empty lines and mixed line ends. It has no faulty line.
-pub fn untidy_log(edit rng: Rng, readings: [Text]) -> List<u8> {
-  var lines = with_fillers(edit rng, readings)
-  mix_line_ends(edit rng, edit lines)
-  lines.join(['\n'])
 }
 
 // An untidy log with up to three changes, and perhaps without its last LF.
