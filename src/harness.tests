@@ -5,12 +5,17 @@
 // input that breaks, which the simulated machine can't do. It's also much cheaper, so it suits a
 // test that makes a run for each byte, line or sensor of a log.
 import system { FakeEnv, FakeStdin, FakeStdout }
-import server/scenarios { CommandResult }
+import server/scenarios { CommandResult, run_command }
 import ./main
+import ./samples { Sample, log_of }
 
 pub const usual = "--target 30 --datum 0 --max-gap 60"
 
 pub fn with_tool(scene: fn()) { scenarios.run(main.main, autostart: false, scene) }
+
+pub fn run_sample(sample: Sample) -> CommandResult {
+  run_command(sample.arguments(), log_of(sample.lines))
+}
 
 shared type FakeStderr { written: List<u8> = [] }
 

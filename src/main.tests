@@ -1,11 +1,8 @@
-// These tests run the real main on a simulated machine.
-import random
-import shlex
-import system { FakeDisk }
-import server/scenarios { CommandResult, run_command, write_file }
-import ./harness { run_on_input, usual, with_tool }
-import ./model { Entry, Settings, certified, failed, governed, pending, refused }
-import ./samples { Job, Kind, Line, Sample, Spacing, log_of, untidy_log }
+// Whole runs whose answers were worked out by hand.
+import server/scenarios { run_command, write_file }
+import ./harness { usual, with_tool }
+import ./model { certified, failed, governed, pending, refused }
+import ./samples { log_of }
 
 test "the given examples that are certified" with scenarios {
   with_tool(() => {
@@ -381,299 +378,4 @@ test "a byte-order mark makes the first line malformed" with scenarios {
   with_tool(() => {
     expect run_command(usual, "\u{feff}0,20\n60,20\n") == failed("malformed 1")
   })
-}
-
-fn run_sample(sample: Sample) -> CommandResult {
-  run_command(sample.arguments(), log_of(sample.lines))
-}
-
-test "a small log matches the model" (job: Job) with scenarios {
-  sample = job.sample()
-  with_tool(() => { expect run_sample(sample) == sample.expected() })
-}
-
-test "later readings don't change a certificate (P5)" (job: Job, later: List<Line>) with scenarios {
-  // Twenty minutes at 120 °C add over 33 °C·h, so only a gap can keep this log from a certificate.
-  hot = Line { pause: 20, temperature: 12_000 }
-  lines = job.lines + [hot, hot, hot]
-  with_tool(() => {
-    first = run_sample(Job { ..job, lines }.sample())
-    expect first.exit_code is 0 | 3
-    expect run_sample(Job { ..job, lines: lines + later }.sample()) == first
-  })
-}
-
-test "comments, empty lines and CRLF don't change the output (P6)" (
-  job: Job,
-  first: Spacing,
-  others: List<Spacing>,
-) with scenarios {
-  sample = job.sample()
-  spacings = [first] + others
-  var padded = List<u8>()
-  for i, line in sample.lines + [""] { padded.append(spacings[i % spacings.size].around(line)) }
-  with_tool(() => {
-    expect run_command(sample.arguments(), padded) == run_sample(sample)
-  })
-}
-
-// Logs from the whole of the spec's Limits, first valid and then with faults.
-
-fn check_valid_logs(seed: u64, kind: Kind, is_tidy: Bool = true) {
-  var rng = random.new(seed)
-  with_tool(() => {
-    for _ in 0..10 {
-      sample = samples.valid(edit rng, kind)
-      lines = sample.lines
-      log = if is_tidy { log_of(lines).into_bytes() } else { untidy_log(edit rng, lines) }
-      expect run_command(sample.arguments(), log) == sample.expected()
-    }
-  })
-}
-
-test "a plain log from anywhere within the limits matches the model" (seed: u64) with scenarios {
-  check_valid_logs(seed, :plain)
-}
-
-test "a pour from anywhere within the limits matches the model" (seed: u64) with scenarios {
-  check_valid_logs(seed, :pour)
-}
-
-test "a pour with comments, empty lines and CRLF matches the model (P6)" (seed: u64)
-    with scenarios {
-  check_valid_logs(seed, :pour, is_tidy: false)
-}
-
-test "those samples reach every status at the far ends of the limits" {
-  var rng = random.new(1), reached = Set<(Int, Text)>()
-  for _ in 0..2000 {
-    sample = samples.valid(edit rng, :plain)
-    code = sample.expected().exit_code
-    if sample.settings.target > 10_000 { reached.add((code, "large target")) }
-    if sample.settings.max_gap == 1 { reached.add((code, "least G")) }
-    if sample.settings.max_gap == 1440 { reached.add((code, "greatest G")) }
-    if sample.rows.any(row => row.1[0] == -5000) { reached.add((code, "coldest")) }
-    if sample.rows.any(row => row.1[0] == 12_000) { reached.add((code, "hottest")) }
-    if sample.rows.first() is some((start, _)) and start > 990_000 {
-      reached.add((code, "late start"))
-    }
-  }
-
-  for code in [0, 1, 3] {
-    for end in ["large target", "least G", "greatest G", "coldest", "hottest", "late start"] {
-      expect reached.has((code, copy end))
-    }
-  }
-}
-
-test "some of those samples are refused only for a dead sensor" {
-  var rng = random.new(1), count = 0
-  for _ in 0..200 {
-    sample = samples.valid(edit rng, :plain)
-    remaining = sample.rows.filter(row => row.1[0] is not none)
-    if sample.expected() != sample.settings.outcome_of_rows(remaining, []) { count += 1 }
-  }
-
-  expect count > 0
-}
-
-fn check_cuts(seed: u64, kind: Kind) {
-  var rng = random.new(seed)
-  sample = samples.valid(edit rng, kind)
-  log = untidy_log(edit rng, sample.lines)
-  arguments = sample.arguments()
-  whole = sample.expected()
-
-  // A pour's log can be long, so it gets every cut in one stretch, which is longer than any line.
-  start = if kind is :pour { rng.between(0, log.size) } else { 0 }
-  end = if kind is :pour { min(start + 250, log.size) } else { log.size }
-  for size in start..=end {
-    outcome = run_on_input(arguments, log[..size])
-    if outcome.exit_code == 0 or size == log.size { expect outcome == whole }
-  }
-}
-
-test "wherever a plain log is cut, it gets the same certificate or none (P7)" (seed: u64)
-    with Fs, Disk, FileInfo, FileControl = FakeDisk.new() {
-  check_cuts(seed, :plain)
-}
-
-test "wherever a pour's log is cut, it gets the same certificate or none (P7)" (seed: u64)
-    with Fs, Disk, FileInfo, FileControl = FakeDisk.new() {
-  check_cuts(seed, :pour)
-}
-
-fn check_faulty_logs(seed: u64, kind: Kind) {
-  var rng = random.new(seed)
-  with_tool(() => {
-    for _ in 0..20 {
-      sample = samples.valid(edit rng, kind)
-      log = samples.disturbed_log(edit rng, sample.lines)
-      expect run_command(sample.arguments(), log) == sample.settings.outcome(log, sample.list)
-    }
-  })
-}
-
-test "a plain log with faults fails as the model does" (seed: u64) with scenarios {
-  check_faulty_logs(seed, :plain)
-}
-
-test "a pour's log with faults fails as the model does" (seed: u64) with scenarios {
-  check_faulty_logs(seed, :pour)
-}
-
-test "those logs reach every outcome, and each fault on early and late lines" {
-  // The rarest of these comes up about once in 3,000 logs.
-  var rng = random.new(1), reached = Set<Text>()
-  for _ in 0..20_000 {
-    sample = samples.valid(edit rng, :plain)
-    outcome = sample.settings.outcome(samples.disturbed_log(edit rng, sample.lines))
-    reached.add((outcome.stdout + outcome.stderr).lines()[0])
-  }
-
-  for status in ["certified", "pending", "refused"] { expect reached.has("status {status}") }
-  expect reached.has("error: empty")
-  for word in ["unfinished", "malformed", "range", "order"] {
-    for line_number in [2, 10, 30] { expect reached.has("error: {word} {line_number}") }
-  }
-}
-
-test "a command line with faults fails as the model does" (seed: u64) with scenarios {
-  var rng = random.new(seed)
-  with_tool(
-    () => for _ in 0..20 {
-      sample = samples.valid(edit rng, :plain)
-      arguments = sample.disturbed_arguments(edit rng)
-      files = Map.of_pairs<Text, Text>([("log", log_of(sample.lines)), ("-", "hot")])
-      for name, contents in files { write_file(name, contents) }
-
-      input = "0,25\n1,25\n"
-      expect run_command(shlex.join(arguments.map(word => word[..])), input)
-        == model.run(arguments, files, input)
-    }
-  )
-}
-
-test "those command lines reach every fault of theirs, and a verdict" {
-  var rng = random.new(1), reached = Set<Text>()
-  for _ in 0..200 {
-    arguments = samples.valid(edit rng, :plain).disturbed_arguments(edit rng)
-    reached.add(model.run(arguments, Map(), "0,25\n").stderr)
-  }
-
-  expect reached.has("")
-  for word in ["missing-option", "bad-option", "unreadable"] {
-    expect reached.has("error: {word}\n")
-  }
-}
-
-test "those pours reach every status with ties, with mixed sensors and with 16 of them" {
-  var rng = random.new(1), reached = Set<Text>()
-  for _ in 0..3000 {
-    sample = samples.valid(edit rng, :pour)
-    lines = sample.expected().stdout.lines()
-    [status, _, third_line, governs, ..] = lines else continue
-    sensors = lines[4..]
-    alike = sensors.count(line => line.ends_with(third_line))
-    if alike > 1 { reached.add("{status}, tie") }
-    if alike == 0 { reached.add("estimate gave way") }
-    if sensors.size == 16 { reached.add("{status}, 16") }
-    if governs != "governs {model.names_in(sample.list)[0]}" { reached.add("{status}, not first") }
-    if sensors.any(line => line.contains(" certified ")) { reached.add("{status}, one certified") }
-  }
-
-  expect reached.has("estimate gave way")
-  for status in ["certified", "pending", "refused"] {
-    for kind in ["tie", "16", "not first", "one certified"] {
-      expect reached.has("status {status}, {kind}")
-    }
-  }
-}
-
-test "each sensor's line says what a log of it alone gets (P10)" (seed: u64)
-    with Fs, Disk, FileInfo, FileControl = FakeDisk.new() {
-  var rng = random.new(seed)
-  sample = samples.valid(edit rng, :pour)
-  together = run_on_input(sample.arguments(), log_of(sample.lines))
-  for i, name in model.names_in(sample.list) {
-    entries = model.entries_of(name, sample.list, sample.rows)
-    lines = samples.lines_for(edit rng, entries.map(((minute, measured)) => (minute, [measured])))
-    alone = run_on_input(sample.options, log_of(lines))
-    if alone == failed("empty") {
-      expect together == failed("empty {name}")
-      return
-    }
-
-    if together.exit_code != 2 {
-      words = alone.stdout.replace("status ", "").replace("maturity ", "").lines().join(" ")
-      expect together.stdout.lines()[4 + i] == "sensor {name} {words}"
-    }
-  }
-
-  expect together.exit_code != 2
-}
-
-// Runs on none of the log's lines, then on one, and so on, and returns those outcomes. Once one is
-// a certificate, the rest have to be the same.
-fn check_line_by_line(sample: Sample) -> List<CommandResult> {
-  var outcomes = List<CommandResult>()
-  for count in 0..=sample.lines.size {
-    outcome = run_on_input(sample.arguments(), log_of(sample.lines[..count]))
-    if outcomes.last() is some(previous) and previous.exit_code == 0 { expect outcome == previous }
-    outcomes.push(outcome)
-  }
-
-  outcomes
-}
-
-test "once a pour is certified, later readings don't change its output (P5)" (seed: u64)
-    with Fs, Disk, FileInfo, FileControl = FakeDisk.new() {
-  var rng = random.new(seed)
-  _ = check_line_by_line(samples.valid(edit rng, :pour))
-}
-
-test "a spiky log matches the model after each line, and keeps any certificate (P5)" (seed: u64)
-    with Fs, Disk, FileInfo, FileControl = FakeDisk.new() {
-  var rng = random.new(seed)
-  sample = samples.valid(edit rng, :spiky)
-  for count, outcome in check_line_by_line(sample) {
-    expect outcome == sample.settings.outcome_of_rows(sample.rows[..count], sample.list)
-  }
-}
-
-fn strike_in(outcome: CommandResult) -> Int? {
-  (try (try outcome.stdout.lines().get(2)).strip_prefix("strike ")).to_int()
-}
-
-test "the option never brings a strike minute forward, or earns a certificate (P12)" (seed: u64)
-    with Fs, Disk, FileInfo, FileControl = FakeDisk.new() {
-  var rng = random.new(seed)
-  for _ in 0..10 {
-    sample = samples.valid(edit rng, :spiky)
-    log = log_of(sample.lines)
-    strike = strike_in(run_on_input(sample.arguments(), log)) else continue
-
-    var words = sample.arguments().words().list()
-    at = words.find("--max-spike") else panic("it has the option")
-    words.remove_range(at, at + 2)
-    expect strike_in(run_on_input(words.join(" "), log)) is some(plain) and plain <= strike
-  }
-}
-
-test "in those logs, spikes and hot last readings lead to every status that they can" {
-  var rng = random.new(1), reached = Set<Text>()
-  for _ in 0..3000 {
-    sample = samples.valid(edit rng, :spiky)
-    entries = model.entries_of("a", sample.list, sample.rows)
-    blanked = model.blanked(entries, sample.settings.max_spike else panic("it has the option"))
-    outcome = sample.settings.verdict(entries)
-    if outcome != sample.settings.summed(blanked) {
-      reached.add("held back, {outcome.exit_code}")
-    } else if outcome != sample.settings.summed(entries) {
-      reached.add("spike, {outcome.exit_code}")
-    }
-  }
-
-  expect reached.keys().sorted()
-    == ["held back, 1", "held back, 3", "spike, 0", "spike, 1", "spike, 3"]
 }
