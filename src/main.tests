@@ -4,18 +4,22 @@ import ./harness { usual, with_tool }
 import ./model { certified, failed, governed, pending, refused }
 import ./samples { log_of }
 
-test "the given examples that are certified" with scenarios {
+// Certificates and estimates for a plain log.
+
+test "a log is certified at the minute that it reaches the target" with scenarios {
   with_tool(() => {
     expect run_command(usual, "0,20\n60,20\n120,20\n") == certified("30.0", 90)
-    expect run_command("--target 20 --datum 0 --max-gap 60", "0,20\n60,20\n121,20\n")
-      == certified("20.0", 60)
+  })
+}
 
+test "FILE may have comments, empty lines and CRLF" with scenarios {
+  with_tool(() => {
     write_file("slab.txt", "# slab\r\n0,-4\r\n60,2\r\n\r\n120,10.5\r\n")
     expect run_command("--target 6 --datum 0 --max-gap 60 slab.txt") == certified("6.0", 118)
   })
 }
 
-test "the given examples that are pending" with scenarios {
+test "a log that falls short gets an estimate, unless it ends below the datum" with scenarios {
   with_tool(() => {
     expect run_command("--datum -10 --target 100 --max-gap 60", "0,10\n60,20\n")
       == pending("25.0", "210")
@@ -24,22 +28,10 @@ test "the given examples that are pending" with scenarios {
   })
 }
 
-test "the given examples that are refused" with scenarios {
+test "the latest possible estimate is printed in full" with scenarios {
   with_tool(() => {
-    expect run_command(usual, "0,20\n60,20\n121,20\n") == refused("20.0", 60, 121)
-    expect run_command("--target 5 --datum 0 --max-gap 30", "0,20\n30,\n60,20\n")
-      == refused("0.0", 0, 60)
-  })
-}
-
-test "the given examples that fail" with scenarios {
-  with_tool(() => {
-    expect run_command(usual, "0,20\n0,21\n") == failed("order 2")
-    expect run_command("--target 30 --datum 0", "0,20\n60,20\n") == failed("missing-option")
-    expect run_command(usual, "0,20\n60,hot\n") == failed("malformed 2")
-    expect run_command(usual, "# none\n10,\n") == failed("empty")
-    expect run_command("--target 10 --datum 0 --max-gap 60", "0,21\n60,22")
-      == failed("unfinished 2")
+    expect run_command("--target 100000 --datum 20 --max-gap 1", "1000000,20.01\n")
+      == pending("0.0", "601000000")
   })
 }
 
@@ -50,31 +42,20 @@ test "the printed maturity is rounded down" with scenarios {
   })
 }
 
-test "a faulty line after the strike minute or a gap still fails the run" with scenarios {
+// Gaps and dead sensors.
+
+test "more than G minutes between two real readings is refused" with scenarios {
   with_tool(() => {
-    start = each("0,60\n60,60\n", "0,20\n61,20\n")
-    expect run_command(usual, "{start}hot\n") == failed("malformed 3")
-    expect run_command(usual, "{start}70,121\n") == failed("range 3")
-    expect run_command(usual, "{start}60,\n") == failed("order 3")
+    expect run_command(usual, "0,20\n60,20\n121,20\n") == refused("20.0", 60, 121)
+    expect run_command("--target 5 --datum 0 --max-gap 30", "0,20\n30,\n60,20\n")
+      == refused("0.0", 0, 60)
   })
 }
 
-test "a log that's cut in the middle of a number isn't certified" with scenarios {
+test "a gap after the strike minute doesn't matter" with scenarios {
   with_tool(() => {
-    arguments = "--target 15 --datum -10 --max-gap 60"
-    expect run_command(arguments, "0,20\n60,-15\n") == pending("12.5", "none")
-    expect run_command(arguments, "0,20\n60,-1") == failed("unfinished 2")
-  })
-}
-
-test "a last reading needs its LF, even after the strike minute, but a comment doesn't"
-    with scenarios {
-  with_tool(() => {
-    arguments = "--target 10 --datum 0 --max-gap 60"
-    write_file("slab.txt", "# slab\r\n0,20\r\n60,20\r\n120,20\r")
-    expect run_command("{arguments} slab.txt") == failed("unfinished 4")
-    expect run_command(usual, "0,20\n60,20\n1") == failed("unfinished 3")
-    expect run_command(arguments, "0,21\n60,22\n{each("", "# end", "\r")}") == certified("10.0", 28)
+    expect run_command("--target 20 --datum 0 --max-gap 60", "0,20\n60,20\n121,20\n")
+      == certified("20.0", 60)
   })
 }
 
@@ -112,12 +93,102 @@ test "missed readings before the first remaining one are no gap" with scenarios 
   })
 }
 
+// The command line.
+
+test "a required option may not be left out" with scenarios {
+  with_tool(() => {
+    expect run_command("--target 30 --datum 0", "0,20\n60,20\n") == failed("missing-option")
+  })
+}
+
+test "a repeated option is bad, even if it's last and has no value" with scenarios {
+  with_tool(() => {
+    expect run_command("{usual} --target", "0,20\n") == failed("bad-option")
+  })
+}
+
 test "the arguments are checked before the file, and a file replaces standard input"
     with scenarios {
   with_tool(() => {
     expect run_command("absent --target 0") == failed("bad-option")
     expect run_command("absent --target 30") == failed("missing-option")
     expect run_command("{usual} {each("absent", "-", "''", ".")}", "0,20\n") == failed("unreadable")
+  })
+}
+
+test "a lone dash names a file, and not standard input" with scenarios {
+  with_tool(() => {
+    write_file("-", "0,30\n60,30\n")
+    expect run_command("- {usual}", "0,20\n60,20\n120,20\n") == certified("30.0", 60)
+  })
+}
+
+// Faulty logs.
+
+test "a faulty line fails the run, with its number" with scenarios {
+  with_tool(() => {
+    expect run_command(usual, "0,20\n0,21\n") == failed("order 2")
+    expect run_command(usual, "0,20\n60,hot\n") == failed("malformed 2")
+    expect run_command("--target 10 --datum 0 --max-gap 60", "0,21\n60,22")
+      == failed("unfinished 2")
+  })
+}
+
+test "a log with no real reading is empty" with scenarios {
+  with_tool(() => {
+    expect run_command(usual, "# none\n10,\n") == failed("empty")
+  })
+}
+
+test "a byte-order mark makes the first line malformed" with scenarios {
+  with_tool(() => {
+    expect run_command(usual, "\u{feff}0,20\n60,20\n") == failed("malformed 1")
+  })
+}
+
+test "a faulty line after the strike minute or a gap still fails the run" with scenarios {
+  with_tool(() => {
+    start = each("0,60\n60,60\n", "0,20\n61,20\n")
+    expect run_command(usual, "{start}hot\n") == failed("malformed 3")
+    expect run_command(usual, "{start}70,121\n") == failed("range 3")
+    expect run_command(usual, "{start}60,\n") == failed("order 3")
+  })
+}
+
+test "a log that's cut in the middle of a number isn't certified" with scenarios {
+  with_tool(() => {
+    arguments = "--target 15 --datum -10 --max-gap 60"
+    expect run_command(arguments, "0,20\n60,-15\n") == pending("12.5", "none")
+    expect run_command(arguments, "0,20\n60,-1") == failed("unfinished 2")
+  })
+}
+
+test "a last reading needs its LF, even after the strike minute, but a comment doesn't"
+    with scenarios {
+  with_tool(() => {
+    arguments = "--target 10 --datum 0 --max-gap 60"
+    write_file("slab.txt", "# slab\r\n0,20\r\n60,20\r\n120,20\r")
+    expect run_command("{arguments} slab.txt") == failed("unfinished 4")
+    expect run_command(usual, "0,20\n60,20\n1") == failed("unfinished 3")
+    expect run_command(arguments, "0,21\n60,22\n{each("", "# end", "\r")}") == certified("10.0", 28)
+  })
+}
+
+// Pours with several sensors.
+
+test "one name gets the longer form, and several columns need the option" with scenarios {
+  with_tool(() => {
+    expect run_command("{usual} --sensors a", "0,20\n")
+      == governed(pending("0.0", "90"), "a", ["a pending 0.0 estimate 90"])
+    expect run_command(usual, "0,20,20\n") == failed("malformed 1")
+  })
+}
+
+test "a backup probe covers a dropout, and the air counts for nothing" with scenarios {
+  with_tool(() => {
+    write_file("pour.txt", "# probe, air, backup\r\n0,22,-8,20\r\n60,,-9,24\r\n120,18,,\r\n")
+    expect run_command("{usual} --sensors north-edge,-,north-edge pour.txt")
+      == governed(certified("30.0", 83), "north-edge", ["north-edge certified 30.0 strike 83"])
   })
 }
 
@@ -154,14 +225,6 @@ test "the earliest gap governs a refused pour" with scenarios {
         "mid refused 20.0 gap 60 180",
         "base refused 0.0 gap 0 120",
       ])
-  })
-}
-
-test "a backup probe covers a dropout, and the air counts for nothing" with scenarios {
-  with_tool(() => {
-    write_file("pour.txt", "# probe, air, backup\r\n0,22,-8,20\r\n60,,-9,24\r\n120,18,,\r\n")
-    expect run_command("{usual} --sensors north-edge,-,north-edge pour.txt")
-      == governed(certified("30.0", 83), "north-edge", ["north-edge certified 30.0 strike 83"])
   })
 }
 
@@ -217,23 +280,24 @@ test "a certified pour has its governing sensor's maturity, even if it isn't the
   })
 }
 
-test "the given pours that fail" with scenarios {
+test "a pour's line needs a valid field for each column, even a dash's" with scenarios {
   arguments = "--target 10 --datum 0 --max-gap 60 --sensors"
   with_tool(() => {
     expect run_command("{arguments} a,b", "0,20,20\n60,20,20\n120,121\n") == failed("malformed 3")
     expect run_command("{arguments} a,-", "0,20,5\n60,20,5\n30,20,-51\n") == failed("range 3")
+  })
+}
+
+test "a pour is empty if any sensor has no real reading, and the first such is named"
+    with scenarios {
+  arguments = "--target 10 --datum 0 --max-gap 60 --sensors"
+  with_tool(() => {
     expect run_command("{arguments} core,-,edge,top,core", "0,,,,,20\n60,20,,,,\n")
       == failed("empty edge")
   })
 }
 
-test "one name gets the longer form, and several columns need the option" with scenarios {
-  with_tool(() => {
-    expect run_command("{usual} --sensors a", "0,20\n")
-      == governed(pending("0.0", "90"), "a", ["a pending 0.0 estimate 90"])
-    expect run_command(usual, "0,20,20\n") == failed("malformed 1")
-  })
-}
+// Spikes.
 
 const despiked = "--target 30 --datum 0 --max-gap 120 --max-spike 15"
 
@@ -245,20 +309,40 @@ test "a spike counts as a missed reading, so it can leave a gap" with scenarios 
   })
 }
 
-test "the given logs with readings that aren't spikes" with scenarios {
+test "a reading that's exactly S warmer than a neighbour isn't a spike" with scenarios {
   with_tool(() => {
     expect run_command(
       "--target 100 --datum 0 --max-gap 120 --max-spike 15",
       "0,10\n60,25\n120,9.99\n180,25.01\n240,10\n",
     ) == pending("54.9", "511")
+  })
+}
+
+test "a hot first reading, a cold dip and two equally hot readings all count" with scenarios {
+  with_tool(() => {
     expect run_command(
       "--target 200 --datum 0 --max-gap 60 --max-spike 15.5",
       "0,60\n60,20\n120,2\n180,20\n240,50\n300,50\n360,20\n",
     ) == pending("182.0", "414")
+  })
+}
+
+test "a spike's neighbours are real readings, and leaving it out makes no other spike"
+    with scenarios {
+  with_tool(() => {
     expect run_command(
       "--target 40 --datum 0 --max-gap 120 --max-spike 15",
       "0,10\n30,30\n60,\n90,50\n120,\n150,10\n",
     ) == certified("40.0", 120)
+  })
+}
+
+test "a good reading between two cold dips is left out as a spike" with scenarios {
+  arguments = "--target 60 --datum 0 --max-gap 60"
+  log = "0,20\n60,20\n120,0\n180,20\n240,0\n300,20\n360,20\n"
+  with_tool(() => {
+    expect run_command(arguments, log) == certified("60.0", 300)
+    expect run_command("{arguments} --max-spike 15", log) == refused("30.0", 120, 240)
   })
 }
 
@@ -283,6 +367,8 @@ test "a spike is still checked, and so is S" with scenarios {
   })
 }
 
+// Held readings.
+
 test "a log that's cut just after a spike isn't certified by it" with scenarios {
   with_tool(() => {
     expect run_command(despiked, "0,10\n60,85\n") == pending("0.0", "180")
@@ -296,7 +382,7 @@ test "a log that's cut just after a spike isn't certified by it" with scenarios 
   })
 }
 
-test "a hot last reading doesn't bring the estimate forward" with scenarios {
+test "a held reading doesn't bring the estimate forward" with scenarios {
   day = log_of(List.filled_by(24, hour => "{60 * hour},9"))
   arguments = "--datum 0 --max-gap 120 --max-spike 15"
   with_tool(() => {
@@ -311,6 +397,12 @@ test "a hot last reading doesn't bring the estimate forward" with scenarios {
         "a pending 27.5 estimate 294",
         "b pending 10.0 estimate 600",
       ])
+  })
+}
+
+test "a hot reading at the last minute allowed isn't held" with scenarios {
+  with_tool(() => {
+    expect run_command(despiked, "999940,10\n1000000,85\n") == certified("30.0", 999_978)
   })
 }
 
@@ -336,46 +428,5 @@ test "a refusal after a held reading becomes a certificate if that reading prove
   with_tool(() => {
     expect run_command(despiked, "0,10\n60,85\n181,\n") == refused("0.0", 0, 181)
     expect run_command(despiked, "0,10\n60,85\n181,\n182,85\n") == certified("30.0", 38)
-  })
-}
-
-test "a hot reading at the last minute allowed isn't held" with scenarios {
-  with_tool(() => {
-    expect run_command(despiked, "999940,10\n1000000,85\n") == certified("30.0", 999_978)
-  })
-}
-
-test "a good reading between two cold dips is left out as a spike" with scenarios {
-  arguments = "--target 60 --datum 0 --max-gap 60"
-  log = "0,20\n60,20\n120,0\n180,20\n240,0\n300,20\n360,20\n"
-  with_tool(() => {
-    expect run_command(arguments, log) == certified("60.0", 300)
-    expect run_command("{arguments} --max-spike 15", log) == refused("30.0", 120, 240)
-  })
-}
-
-test "the latest possible estimate is printed in full" with scenarios {
-  with_tool(() => {
-    expect run_command("--target 100000 --datum 20 --max-gap 1", "1000000,20.01\n")
-      == pending("0.0", "601000000")
-  })
-}
-
-test "a lone dash names a file, and not standard input" with scenarios {
-  with_tool(() => {
-    write_file("-", "0,30\n60,30\n")
-    expect run_command("- {usual}", "0,20\n60,20\n120,20\n") == certified("30.0", 60)
-  })
-}
-
-test "a repeated option is bad, even if it's last and has no value" with scenarios {
-  with_tool(() => {
-    expect run_command("{usual} --target", "0,20\n") == failed("bad-option")
-  })
-}
-
-test "a byte-order mark makes the first line malformed" with scenarios {
-  with_tool(() => {
-    expect run_command(usual, "\u{feff}0,20\n60,20\n") == failed("malformed 1")
   })
 }

@@ -18,7 +18,7 @@ test "exactly S warmer than either neighbour isn't a spike" {
   expect kept_of(temperatures) == temperatures[..]
 }
 
-test "nor is a first or last reading, a cold dip, or either of two equally hot readings" {
+test "a first or last reading, a cold dip and two equally hot readings aren't spikes" {
   temperatures: List<Int> =
     each([8500], [8500, 1000], [1000, 8500], [2000, -5000, 2000], [1000, 8500, 8500, 1000])
   expect kept_of(temperatures) == temperatures
@@ -49,13 +49,13 @@ test "a spike only counts if there's no S" {
   expect assess(360_000, 0, 120, none, log).status == :certified(38)
 }
 
-test "a hot last reading earns no certificate until the next shows that it isn't a spike" {
+test "a held reading earns no certificate until the next shows that it isn't a spike" {
   expect status_of([1000, 8500]) == :pending(180)
   expect status_of([1000, 8500, 7000]) == :certified(38)
   expect status_of([1000, 8500, 6999]) == :certified(46)
 }
 
-test "a hot last reading doesn't hold up a certificate that was earned before it" {
+test "a held reading doesn't hold up a certificate that was earned before it" {
   expect status_of([3000, 3000, 8500]) == :certified(60)
 }
 
