@@ -22,5 +22,4 @@ A plain log is a pour of one sensor. With `--max-spike`, rules 1 to 3 speak of t
 - If opening FILE is denied, it's tried once more before it's `unreadable`, since replacing a link at that moment can cause a denial.
 - The input is read to its end even after a faulty line, because `unreadable` comes before a line's fault.
 - A file whose size or modification time changes while it's read is `unreadable`, unless it has grown. Then it's read again from the start, and is `unreadable` if it changes during all of three passes. That goes for FILE and for a plain `< file`. Any other standard input is read once, as a stream.
-- Only a missed reading shows that a sensor is silent, since there's no clock. A log that just stops is pending, however old it is.
 - A byte-order mark isn't skipped, so it makes the first line `malformed`.
