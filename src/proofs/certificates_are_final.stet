@@ -24,8 +24,9 @@ pub proof fn certificate_is_final(
   claim if of_part.status is :certified(_) { of_part == of_whole }
 
   if max_spike is some(limit) {
-    // No later reading can leave out one that counts already.
     settled = settled_count(part, limit)
+
+    // No later reading can leave out one that counts already.
     kept_stay(part.readings, whole.readings, limit, settled)
     kept_grow(whole.readings, limit, settled, settled_count(whole, limit))
 

@@ -21,6 +21,8 @@ pub proof fn sensor_is_ready(
   if max_spike is some(limit) {
     sensor_is_never_sooner(target, datum, max_gap, limit, log)
     kept = spikes.without_spikes(log.readings, limit)
+
+    // The certificate is that of the readings without their spikes, so those are ready too.
     readings_are_ready(target, datum, max_gap, kept, log.last_minute)
   }
 }
